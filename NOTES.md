@@ -1,0 +1,14 @@
+# Notes
+
+## Open questions about the spec
+- **What is "the typical wait"?** We take it to be the mean time from arrival to departure of the items that left recently. The median age of those that are still waiting is only half of that in a steady queue, so it would understate the wait.
+- **Over what time must departures outpace arrivals?** We ask for both: over a recent window, and since the reading before the latest. A consumer that has just stalled then gets no forecast, but one that works in batches gets none between them either.
+- **What about items that were waiting at the first reading?** The counts can't say when they came, so their age has no upper bound, and we report none.
+
+## Rules that must always hold
+1. The backlog is exactly arrivals minus departures.
+2. Totals that would make the backlog negative, or that go backward, are refused and change nothing. All others are accepted.
+3. The oldest item's true age lies within the reported bounds, however many checkpoints were dropped.
+4. The true typical wait lies within the reported bounds too.
+5. A clearing time is offered only while departures outpace arrivals.
+6. A tracker never keeps more checkpoints than it was told to.
