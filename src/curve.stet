@@ -1,0 +1,45 @@
+// The arrival curve: how many items had arrived by each of some times.
+//
+// Items are numbered from 1 in the order that they arrived. Each checkpoint is copied from a real
+// reading, and is never moved or averaged, so whatever it says about an item is certain.
+
+pub data Checkpoint { at: Moment, arrivals: Int }
+
+// When an item can have arrived. There's no earliest time for one that came before any checkpoint.
+pub data Arrival { earliest: Moment?, latest: Moment }
+
+pub type Curve { pub readonly points: List<Checkpoint> }
+  claim @points.size >= 1
+  claim is_rising(@points)
+
+pub fn Curve.new(first: Checkpoint) -> Curve { Curve { points: [first] } }
+
+pub fn Curve.push(edit self, point: Checkpoint) {
+  proved require precedes(@newest(), point)
+
+  @points.push(point)
+}
+
+// Drops the checkpoints that only describe items that have left.
+pub fn Curve.forget(edit self, departures: Int) {
+  passed = @points.partition_point(point => point.arrivals <= departures)
+  if passed > 1 { @points.remove_range(0, passed - 1) }
+}
+
+pub fn Curve.arrival_of(self, item: Int) -> Arrival {
+  proved require item <= @newest().arrivals
+
+  counted = @points.partition_point(point => point.arrivals < item)
+  earliest: Moment? = if counted > 0 { @points[counted - 1].at } else { none }
+  Arrival { earliest, latest: @points[counted].at }
+}
+
+pub spec fn Curve.newest(self) -> Checkpoint { @points[@points.size - 1] }
+
+spec fn precedes(a: Checkpoint, b: Checkpoint) -> Bool { a.at <= b.at and a.arrivals <= b.arrivals }
+
+spec fn is_rising(points: [Checkpoint]) -> Bool {
+  every j in 0..points.size {
+    every i in 0..j { precedes(points[i], points[j]) }
+  }
+}

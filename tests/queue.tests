@@ -1,0 +1,31 @@
+// A real queue that remembers when each item came and went, to hold the package's answers against.
+import backlog { Reading }
+
+pub type Step = arrive(Few) | leave(Few) | wait(Few) | read
+pub type Few = Int where 0 <= it <= 9
+
+pub data Queue { now: Moment = Moment.epoch(), arrived: List<Moment> = [], left: List<Moment> = [] }
+
+pub fn Queue.apply(edit self, step: Step) {
+  match step {
+    :arrive(count) => @arrived.grow_by(count, @now)
+    :leave(count) => @left.grow_by(min(count, @size()), @now)
+    :wait(seconds) => @now += seconds * 1s
+    :read => {}
+  }
+}
+
+pub fn Queue.size(self) -> Int { @arrived.size - @left.size }
+
+pub fn Queue.reading(self) -> Reading {
+  Reading { at: @now, arrivals: @arrived.size, departures: @left.size }
+}
+
+// The ages of the items that are waiting, oldest first.
+pub fn Queue.ages(self) -> List<Duration> { @arrived[@left.size..].map(time => @now - time) }
+
+pub fn queue_after(steps: [Step]) -> Queue {
+  var queue = Queue {}
+  for step in steps { queue.apply(step) }
+  queue
+}
