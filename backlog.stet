@@ -13,28 +13,35 @@ pub type Bounds = bounds.Bounds
 pub type Reading = readings.Reading
 pub type Refusal = readings.Refusal
 
+// Three is the fewest that can hold one checkpoint on each side of the oldest item, and the newest.
+pub type Capacity = Int where it >= 3
+
 // Follows one queue. All of its answers are as of the latest reading.
-pub type Tracker { pub readonly latest: Reading, curve: Curve }
+pub type Tracker { pub readonly latest: Reading, pub readonly capacity: Capacity, curve: Curve }
+  claim @curve.points.size <= @capacity
   claim is_possible(@latest)
   claim @curve.newest() == checkpoint_of(@latest)
 
-pub fn Tracker.new(first: Reading) -> Tracker fails Refusal {
+// Starts from a first reading. `capacity` is the most checkpoints to keep.
+pub fn Tracker.new(first: Reading, capacity: Capacity = 256) -> Tracker fails Refusal {
   claim succeeds == is_possible(first)
-  claim if succeeds { result.latest == first }
+  claim if succeeds { result.latest == first and result.capacity == capacity }
 
   readings.check(first)
-  Tracker { latest: first, curve: Curve.new(checkpoint_of(first)) }
+  Tracker { latest: first, capacity, curve: Curve.new(checkpoint_of(first)) }
 }
 
 // Takes the queue's newest totals. A reading that's refused changes nothing.
 pub fn Tracker.record(edit self, reading: Reading) fails Refusal {
   claim succeeds == (is_possible(reading) and in_order(old @latest, reading))
   claim if succeeds { @latest == reading } else { identical(self, old self) }
+  claim @capacity == old @capacity
 
   readings.check(reading)
   readings.check_order(@latest, reading)
   @curve.push(checkpoint_of(reading))
   @curve.forget(reading.departures)
+  if @curve.points.size > @capacity { @curve.thin() }
   @latest = reading
 }
 
@@ -58,6 +65,13 @@ pub fn Tracker.age_at(self, place: Int) -> Bounds? {
   arrival = @curve.arrival_of(@latest.departures + place + 1)
   now = @latest.at
   Bounds { at_least: now - arrival.latest, at_most: arrival.earliest.map(time => now - time) }
+}
+
+// Returns how many checkpoints are being kept.
+pub fn Tracker.checkpoint_count(self) -> Int {
+  claim 1 <= result <= @capacity
+
+  @curve.points.size
 }
 
 fn checkpoint_of(reading: Reading) -> Checkpoint {

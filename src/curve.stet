@@ -26,6 +26,37 @@ pub fn Curve.forget(edit self, departures: Int) {
   if passed > 1 { @points.remove_range(0, passed - 1) }
 }
 
+// Drops the checkpoint that matters least. The first two always stay, since after `forget` they're
+// what bounds the oldest item's age, and so does the newest.
+pub fn Curve.thin(edit self) {
+  require @points.size >= 4
+
+  var cheapest = 2, lowest_cost = cost_of_dropping(@points, 2)
+  for index in 3..@points.size - 1 {
+    cost = cost_of_dropping(@points, index)
+    if cost < lowest_cost {
+      cheapest = index
+      lowest_cost = cost
+    }
+  }
+
+  _ = @points.remove(cheapest)
+}
+
+// Returns how wide the ranges that depend on a checkpoint would be without it, or 0s if none do.
+// The number of items in those ranges is left out on purpose. A lone item in a quiet hour can
+// become the oldest too, and its age matters no less then.
+fn cost_of_dropping(points: [Checkpoint], index: Int) -> Duration {
+  require 1 <= index < points.size - 1
+
+  before = points[index - 1]
+  point = points[index]
+  after = points[index + 1]
+  gives_latest = before.arrivals < point.arrivals and point.at < after.at
+  gives_earliest = point.arrivals < after.arrivals and before.at < point.at
+  if gives_latest or gives_earliest { after.at - before.at } else { 0s }
+}
+
 pub fn Curve.arrival_of(self, item: Int) -> Arrival {
   proved require item <= @newest().arrivals
 

@@ -51,7 +51,8 @@ fn tightest_age(history: [Reading], item: Int, now: Moment) -> Bounds {
 
 test "ages are true, and as tight as the readings allow" (before: List<Step>, steps: List<Step>) {
   var queue = queue_after(before)
-  var tracker = Tracker.new(queue.reading()), history: List<Reading> = [queue.reading()]
+  var tracker = Tracker.new(queue.reading(), capacity: steps.size + 3)
+  var history: List<Reading> = [queue.reading()]
   for step in steps {
     queue.apply(step)
     if step is not :read { continue }

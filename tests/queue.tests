@@ -1,5 +1,6 @@
 // A real queue that remembers when each item came and went, to hold the package's answers against.
 import backlog { Reading }
+import random
 
 pub type Step = arrive(Few) | leave(Few) | wait(Few) | read
 pub type Few = Int where 0 <= it <= 9
@@ -28,4 +29,23 @@ pub fn queue_after(steps: [Step]) -> Queue {
   var queue = Queue {}
   for step in steps { queue.apply(step) }
   queue
+}
+
+// Returns a long run of steps. Its phases favor arrivals, departures or neither, so that a backlog
+// builds up over many readings and then drains, as it seldom does in a generated list.
+pub fn long_run(seed: Int) -> List<Step> {
+  var rng = random.new(seed), steps = List<Step>()
+  for _ in 0..6 {
+    most_in = rng.below(10)
+    most_out = rng.below(10)
+    for _ in 0..rng.below(25) {
+      steps.push(:wait(rng.below(3)))
+      steps.push(:arrive(rng.below(most_in + 1)))
+      steps.push(:wait(rng.below(3)))
+      steps.push(:leave(rng.below(most_out + 1)))
+      if rng.below(4) > 0 { steps.push(:read) }
+    }
+  }
+
+  steps
 }

@@ -1,0 +1,76 @@
+import backlog { Tracker }
+import ./helpers { between, reading }
+import ./queue { Queue, long_run }
+
+type SmallCapacity = Int where 3 <= it <= 12
+
+test "true ages stay in bounds as checkpoints are dropped" (seed: Int, capacity: SmallCapacity) {
+  var queue = Queue {}, tracker = Tracker.new(queue.reading(), capacity)
+  for step in long_run(seed) {
+    queue.apply(step)
+    if step is not :read { continue }
+    tracker.record(queue.reading())
+    expect tracker.checkpoint_count() <= capacity
+    for place, age in queue.ages() {
+      expect tracker.age_at(place) is some(bounds) and bounds.contains(age)
+    }
+  }
+}
+
+test "thinning only widens a range by its share of the age" (seed: Int, capacity: SmallCapacity) {
+  var queue = Queue {}, tracker = Tracker.new(queue.reading(), capacity)
+  var longest_gap = 0s, greatest_age = 0s
+  for step in long_run(seed) {
+    queue.apply(step)
+    if step is not :read { continue }
+    longest_gap = max(longest_gap, queue.now - tracker.latest.at)
+    greatest_age = max(greatest_age, queue.ages().first() else 0s)
+    tracker.record(queue.reading())
+    widest = max(longest_gap, greatest_age * 2 / (capacity - 2))
+    for place in 0..queue.size() {
+      expect tracker.age_at(place) is some(bounds)
+        and bounds.at_most is some(most)
+        and most - bounds.at_least <= widest
+    }
+  }
+}
+
+test "a stuck item's range never widens" {
+  var tracker = Tracker.new(reading(0, 0, 0), capacity: each(3, 4, 16))
+  for second in 1..=1000 {
+    tracker.record(reading(second, second * 10, 0))
+    expect tracker.oldest_age() == between((second - 1) * 1s, second * 1s)
+  }
+}
+
+test "checkpoints that say nothing new go first, so quiet spells cost no accuracy" {
+  // Ten items arrive just before seconds 1, 1001 and 2001, and each reading comes twice.
+  var tracker = Tracker.new(reading(0, 0, 0), capacity: 7)
+  for second in 1..=3000 {
+    for _ in 0..2 {
+      tracker.record(reading(second, second.ceil_div(1000) * 10, 0))
+    }
+  }
+
+  expect tracker.age_at(9) == between(2999s, 3000s)
+  expect tracker.age_at(10) == between(1999s, 2000s)
+  expect tracker.age_at(29) == between(999s, 1000s)
+}
+
+test "the checkpoint between the closest neighbors is dropped" {
+  var tracker = Tracker.new(reading(0, 0, 0), capacity: 5)
+  for item, second in [10, 40, 42, 44, 90] { tracker.record(reading(second, item + 1, 0)) }
+  expect tracker.age_at(1) == between(50s, 80s)
+  expect tracker.age_at(2) == between(46s, 50s) and tracker.age_at(3) == between(46s, 50s)
+  expect tracker.age_at(4) == between(0s, 46s)
+}
+
+test "checkpoints go when their items have left" {
+  var tracker = Tracker.new(reading(0, 0, 0))
+  for second in 1..=100 { tracker.record(reading(second, second, 0)) }
+  expect tracker.checkpoint_count() == 101
+  tracker.record(reading(101, 100, 98))
+  expect tracker.checkpoint_count() == 4
+  tracker.record(reading(102, 100, 100))
+  expect tracker.checkpoint_count() == 1
+}
