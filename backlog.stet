@@ -7,7 +7,7 @@ must only panic explicitly
 
 import ./src/bounds
 import ./src/curve { Checkpoint, Curve }
-import ./src/readings { in_order, is_possible }
+import ./src/readings { in_order, is_possible, is_true_count }
 
 pub type Bounds = bounds.Bounds
 pub type Reading = readings.Reading
@@ -26,6 +26,9 @@ pub type Tracker { pub readonly latest: Reading, pub readonly capacity: Capacity
 pub fn Tracker.new(first: Reading, capacity: Capacity = 256) -> Tracker fails Refusal {
   claim succeeds == is_possible(first)
   claim if succeeds { result.latest == first and result.capacity == capacity }
+  claim every arrived: [Moment] {
+    if succeeds and is_true_count(first.at, first.arrivals, arrived) { result.agrees_with(arrived) }
+  }
 
   readings.check(first)
   Tracker { latest: first, capacity, curve: Curve.new(checkpoint_of(first)) }
@@ -36,6 +39,11 @@ pub fn Tracker.record(edit self, reading: Reading) fails Refusal {
   claim succeeds == (is_possible(reading) and in_order(old @latest, reading))
   claim if succeeds { @latest == reading } else { identical(self, old self) }
   claim @capacity == old @capacity
+  claim every arrived: [Moment] {
+    if (old self).agrees_with(arrived) and is_true_count(reading.at, reading.arrivals, arrived) {
+      @agrees_with(arrived)
+    }
+  }
 
   readings.check(reading)
   readings.check_order(@latest, reading)
@@ -60,6 +68,11 @@ pub fn Tracker.oldest_age(self) -> Bounds? { @age_at(0) }
 // such item. The median age is at `backlog() / 2`.
 pub fn Tracker.age_at(self, place: Int) -> Bounds? {
   claim (result is not none) == (0 <= place < @backlog())
+  claim every arrived: [Moment] {
+    if @agrees_with(arrived) and result is some(age) {
+      age.contains(@latest.at - arrived[@latest.departures + place])
+    }
+  }
 
   if not (0 <= place < @backlog()) { return none }
   arrival = @curve.arrival_of(@latest.departures + place + 1)
@@ -77,3 +90,6 @@ pub fn Tracker.checkpoint_count(self) -> Int {
 fn checkpoint_of(reading: Reading) -> Checkpoint {
   Checkpoint { at: reading.at, arrivals: reading.arrivals }
 }
+
+// Whether all that the tracker remembers is true of items that really arrived at these times.
+pub spec fn Tracker.agrees_with(self, arrived: [Moment]) -> Bool { @curve.agrees_with(arrived) }

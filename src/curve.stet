@@ -3,6 +3,8 @@
 // Items are numbered from 1 in the order that they arrived. Each checkpoint is copied from a real
 // reading, and is never moved or averaged, so whatever it says about an item is certain.
 
+import ./readings { is_true_count }
+
 pub data Checkpoint { at: Moment, arrivals: Int }
 
 // When an item can have arrived. There's no earliest time for one that came before any checkpoint.
@@ -66,6 +68,11 @@ pub fn Curve.arrival_of(self, item: Int) -> Arrival {
 }
 
 pub spec fn Curve.newest(self) -> Checkpoint { @points[@points.size - 1] }
+
+// Whether every checkpoint is true of items that really arrived at these times.
+pub spec fn Curve.agrees_with(self, arrived: [Moment]) -> Bool {
+  every point in @points { is_true_count(point.at, point.arrivals, arrived) }
+}
 
 spec fn precedes(a: Checkpoint, b: Checkpoint) -> Bool { a.at <= b.at and a.arrivals <= b.arrivals }
 
