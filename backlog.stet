@@ -7,23 +7,40 @@ must only panic explicitly
 
 import ./src/bounds
 import ./src/curve { Checkpoint, Curve }
-import ./src/readings { in_order, is_possible, is_true_count }
+import ./src/forecasts { outpaced }
+import ./src/readings { backlog_at, in_order, is_possible, is_true_count }
+import ./src/windows { Window }
 
 pub type Bounds = bounds.Bounds
+pub type Clearing = forecasts.Clearing
+pub type Forecast = forecasts.Forecast
 pub type Reading = readings.Reading
 pub type Refusal = readings.Refusal
+pub type WindowLength = windows.WindowLength
 
 // Three is the fewest that can hold one checkpoint on each side of the oldest item, and the newest.
 pub type Capacity = Int where it >= 3
 
 // Follows one queue. All of its answers are as of the latest reading.
-pub type Tracker { pub readonly latest: Reading, pub readonly capacity: Capacity, curve: Curve }
+pub type Tracker {
+  pub readonly latest: Reading,
+  pub readonly previous: Reading?,  // The last reading with an earlier time than the latest.
+  pub readonly capacity: Capacity,
+  curve: Curve,
+  window: Window,
+}
   claim @curve.points.size <= @capacity
   claim is_possible(@latest)
   claim @curve.newest() == checkpoint_of(@latest)
+  claim every mark in @window.marks { is_possible(mark) and in_order(mark, @latest) }
+  claim if @previous is some(previous) {
+    is_possible(previous) and previous.at < @latest.at and @window.start().at < @latest.at
+  }
 
-// Starts from a first reading. `capacity` is the most checkpoints to keep.
-pub fn Tracker.new(first: Reading, capacity: Capacity = 256) -> Tracker fails Refusal {
+// Starts from a first reading. `capacity` is the most checkpoints to keep, and `window` is how far
+// back the forecast looks.
+pub fn Tracker.new(first: Reading, capacity: Capacity = 256, window: WindowLength = 5m) -> Tracker
+    fails Refusal {
   claim succeeds == is_possible(first)
   claim if succeeds { result.latest == first and result.capacity == capacity }
   claim every arrived: [Moment] {
@@ -31,13 +48,23 @@ pub fn Tracker.new(first: Reading, capacity: Capacity = 256) -> Tracker fails Re
   }
 
   readings.check(first)
-  Tracker { latest: first, capacity, curve: Curve.new(checkpoint_of(first)) }
+  Tracker {
+    latest: first,
+    previous: none,
+    capacity,
+    curve: Curve.new(checkpoint_of(first)),
+    window: Window.new(window, first),
+  }
 }
 
 // Takes the queue's newest totals. A reading that's refused changes nothing.
 pub fn Tracker.record(edit self, reading: Reading) fails Refusal {
   claim succeeds == (is_possible(reading) and in_order(old @latest, reading))
   claim if succeeds { @latest == reading } else { identical(self, old self) }
+  claim if succeeds {
+    @previous == if reading.at > old @latest.at { some(old @latest) } else { old @previous }
+  }
+
   claim @capacity == old @capacity
   claim every arrived: [Moment] {
     if (old self).agrees_with(arrived) and is_true_count(reading.at, reading.arrivals, arrived) {
@@ -50,6 +77,8 @@ pub fn Tracker.record(edit self, reading: Reading) fails Refusal {
   @curve.push(checkpoint_of(reading))
   @curve.forget(reading.departures)
   if @curve.points.size > @capacity { @curve.thin() }
+  @window.advance(reading)
+  if reading.at > @latest.at { @previous = @latest }
   @latest = reading
 }
 
@@ -58,7 +87,7 @@ pub fn Tracker.backlog(self) -> Int {
   claim result == @latest.arrivals - @latest.departures
   claim result >= 0
 
-  @latest.arrivals - @latest.departures
+  backlog_at(@latest)
 }
 
 // Returns bounds on how long the oldest item has waited, or none if the queue is empty.
@@ -79,6 +108,27 @@ pub fn Tracker.age_at(self, place: Int) -> Bounds? {
   now = @latest.at
   Bounds { at_least: now - arrival.latest, at_most: arrival.earliest.map(time => now - time) }
 }
+
+// Says when the backlog will clear, if it has been falling both over the window and since the
+// previous reading.
+pub fn Tracker.forecast(self) -> Forecast {
+  claim (result is :empty) == (@backlog() == 0)
+  claim (result is :clears_in(_) | :barely_draining)
+    == (@backlog() > 0
+      and @previous is some(previous)
+      and outpaced(previous, @latest)
+      and outpaced(@window_start(), @latest))
+
+  // Work that's still waiting is never said to be done.
+  claim if result is :clears_in(clearing) { 0s < clearing.soonest <= clearing.latest }
+
+  if @backlog() == 0 { return :empty }
+  previous = @previous else return :too_early
+  forecasts.forecast(@window_start(), previous, @latest)
+}
+
+// Returns the reading that the window is measured from.
+pub fn Tracker.window_start(self) -> Reading { @window.start() }
 
 // Returns how many checkpoints are being kept.
 pub fn Tracker.checkpoint_count(self) -> Int {

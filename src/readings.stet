@@ -35,6 +35,12 @@ pub fn check_order(earlier: Reading, later: Reading) fails Refusal {
   if later.departures < earlier.departures { fail :departures_went_back }
 }
 
+pub fn backlog_at(reading: Reading) -> Int {
+  proved require is_possible(reading)
+
+  reading.arrivals - reading.departures
+}
+
 pub spec fn is_possible(reading: Reading) -> Bool { 0 <= reading.departures <= reading.arrivals }
 
 pub spec fn in_order(earlier: Reading, later: Reading) -> Bool {

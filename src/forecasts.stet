@@ -1,0 +1,59 @@
+// When the backlog will clear, if it goes on falling as it has been.
+import ./readings { Reading, backlog_at, is_possible }
+
+pub type Forecast =
+  | empty
+  | too_early  // No time has passed since the first reading, so there's no pace to go by.
+  | not_draining
+  | barely_draining  // It would take longer than a Duration can hold, which is some 36,000 years.
+  | clears_in(Clearing)
+
+// The time that's left at the faster and at the slower of two paces. Unlike Bounds, it promises
+// nothing, since the pace may change.
+pub data Clearing { soonest: Duration, latest: Duration }
+
+pub Forecast is Shown {
+  fn text(self) -> Text {
+    match self {
+      :empty => "empty"
+      :too_early => "too early to tell"
+      :not_draining => "not draining"
+      :barely_draining => "barely draining"
+      :clears_in(clearing) => "clears in {clearing.soonest} to {clearing.latest}"
+    }
+  }
+}
+
+// Goes by the pace since `start` and the pace since `previous`. The first alone would promise a
+// clearing time for a consumer that has just stalled, and the second for any dip in a growing
+// backlog.
+pub fn forecast(start: Reading, previous: Reading, now: Reading) -> Forecast {
+  proved require is_possible(start) and is_possible(previous) and is_possible(now)
+  proved require start.at < now.at and previous.at < now.at and now.departures < now.arrivals
+
+  if backlog_at(now) >= backlog_at(start) or backlog_at(now) >= backlog_at(previous) {
+    return :not_draining
+  }
+
+  by_window = time_to_clear(start, now) else return :barely_draining
+  by_last_step = time_to_clear(previous, now) else return :barely_draining
+  :clears_in(Clearing {
+    soonest: min(by_window, by_last_step),
+    latest: max(by_window, by_last_step),
+  })
+}
+
+// Returns how long the backlog will last at its pace since `earlier`, rounded up, or none if that's
+// too long for a Duration.
+fn time_to_clear(earlier: Reading, now: Reading) -> Duration? {
+  proved require is_possible(earlier) and is_possible(now) and outpaced(earlier, now)
+
+  drained = backlog_at(earlier) - backlog_at(now)
+  micros = try (now.at - earlier.at).micros().mul_div(backlog_at(now), drained, :ceiling)
+  Duration.checked_from_micros(micros)
+}
+
+// Whether more items left than arrived between two readings.
+pub spec fn outpaced(earlier: Reading, later: Reading) -> Bool {
+  later.departures - earlier.departures > later.arrivals - earlier.arrivals
+}

@@ -1,0 +1,82 @@
+import backlog { Clearing, Forecast, Reading, Tracker }
+import ./helpers { reading }
+import ./queue { Queue, long_run }
+
+fn clears_in(soonest: Duration, latest: Duration) -> Forecast {
+  :clears_in(Clearing { soonest, latest })
+}
+
+fn forecast_after(history: [Reading], window: Duration = 5m) -> Forecast {
+  var tracker = Tracker.new(history[0], window: window)
+  for each in history[1..] { tracker.record(each) }
+  tracker.forecast()
+}
+
+test "a steady drain gives one time, which allows for arrivals" {
+  history = [reading(0, 1000, 0), reading(10, 1050, 150), reading(20, 1100, 300)]
+  expect forecast_after(history) == clears_in(80s, 80s)
+}
+
+test "a change of pace gives a range" {
+  slowing = [reading(0, 1000, 0), reading(10, 1000, 300), reading(20, 1000, 400)]
+  expect forecast_after(slowing) == clears_in(30s, 60s)
+  speeding = [reading(0, 1000, 0), reading(10, 1000, 100), reading(20, 1000, 400)]
+  expect forecast_after(speeding) == clears_in(20s, 30s)
+}
+
+test "an empty queue needs no forecast, and one moment gives none" {
+  expect forecast_after([reading(0, 5, 5)]) == :empty
+  expect forecast_after([reading(0, 5, 0)]) == :too_early
+  expect forecast_after([reading(0, 5, 0), reading(0, 5, 3)]) == :too_early
+}
+
+test "a backlog that grows or holds level isn't draining" {
+  expect forecast_after([reading(0, 10, 0), reading(10, each(20, 21), 10)]) == :not_draining
+}
+
+test "a consumer that stalls loses its forecast at once" {
+  history = [reading(0, 1000, 0), reading(10, 1000, 900), reading(11, 1000, 900)]
+  expect forecast_after(history) == :not_draining
+}
+
+test "a dip in a growing backlog gives no forecast until the growth has left the window" {
+  history = [reading(0, 0, 0), reading(60, 1000, 0), reading(120, 1000, 100)]
+  expect forecast_after(history, window: 61s) == :not_draining
+  expect forecast_after(history, window: 60s) == clears_in(9m, 9m)
+}
+
+test "a repeated reading leaves the forecast as it was" {
+  history = [reading(0, 100, 0), reading(10, 100, 50), reading(10, 100, 50)]
+  expect forecast_after(history) == clears_in(10s, 10s)
+}
+
+test "a time is rounded up, and one that's too long to hold isn't given" {
+  most = Int.max_value()
+  expect forecast_after([reading(0, most, 0), reading(1, most, most - 1)]) == clears_in(1us, 1us)
+  for size in [most, 2_000_000_000_000] {
+    expect forecast_after([reading(0, size, 0), reading(1, size, 1)]) == :barely_draining
+  }
+}
+
+test "a forecast prints in words" {
+  forecasts: List<Forecast> = [:empty, :too_early, :not_draining, :barely_draining]
+  expect forecasts.map(each => "{each}").join(", ")
+    == "empty, too early to tell, not draining, barely draining"
+  expect "{clears_in(1s, 2s)}" == "clears in 1s to 2s"
+}
+
+test "a time is offered just when the real queue has shrunk" (seed: Int, window: u8) {
+  var queue = Queue {}, tracker = Tracker.new(queue.reading(), window: (Int(window) + 1) * 250ms)
+  var history: List<(Reading, Int)> = [(queue.reading(), 0)]
+  for step in long_run(seed) {
+    queue.apply(step)
+    if step is not :read { continue }
+    tracker.record(queue.reading())
+    history.push((queue.reading(), queue.size()))
+    (_, size_at_start) = history.first_where(each => each.0 == tracker.window_start())
+      else panic("the window starts at a reading that was never made")
+    (_, size_before) = history.last_where(each => each.0.at < queue.now) else continue
+    has_shrunk = 0 < queue.size() < min(size_before, size_at_start)
+    expect (tracker.forecast() is :clears_in(_)) == has_shrunk
+  }
+}
