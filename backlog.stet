@@ -9,6 +9,7 @@ import ./src/bounds
 import ./src/curve { Checkpoint, Curve }
 import ./src/forecasts { outpaced }
 import ./src/readings { backlog_at, in_order, is_possible, is_true_count }
+import ./src/waits
 import ./src/windows { Window }
 
 pub type Bounds = bounds.Bounds
@@ -32,13 +33,18 @@ pub type Tracker {
   claim @curve.points.size <= @capacity
   claim is_possible(@latest)
   claim @curve.newest() == checkpoint_of(@latest)
-  claim every mark in @window.marks { is_possible(mark) and in_order(mark, @latest) }
+  claim every mark in @window.marks {
+    is_possible(mark.reading)
+      and in_order(mark.reading, @latest)
+      and mark.waits_since.count == @latest.departures - mark.reading.departures
+  }
+
   claim if @previous is some(previous) {
-    is_possible(previous) and previous.at < @latest.at and @window.start().at < @latest.at
+    is_possible(previous) and previous.at < @latest.at and @window.start().reading.at < @latest.at
   }
 
 // Starts from a first reading. `capacity` is the most checkpoints to keep, and `window` is how far
-// back the forecast looks.
+// back the typical wait and the forecast look.
 pub fn Tracker.new(first: Reading, capacity: Capacity = 256, window: WindowLength = 5m) -> Tracker
     fails Refusal {
   claim succeeds == is_possible(first)
@@ -75,9 +81,11 @@ pub fn Tracker.record(edit self, reading: Reading) fails Refusal {
   readings.check(reading)
   readings.check_order(@latest, reading)
   @curve.push(checkpoint_of(reading))
+
+  // The waits have to be worked out before the checkpoints of the items that left are forgotten.
+  @window.advance(reading, waits.between(@latest, reading, @curve))
   @curve.forget(reading.departures)
   if @curve.points.size > @capacity { @curve.thin() }
-  @window.advance(reading)
   if reading.at > @latest.at { @previous = @latest }
   @latest = reading
 }
@@ -109,6 +117,14 @@ pub fn Tracker.age_at(self, place: Int) -> Bounds? {
   Bounds { at_least: now - arrival.latest, at_most: arrival.earliest.map(time => now - time) }
 }
 
+// Returns bounds on the mean time from arrival to departure of the items that left during the
+// window, or none if none did.
+pub fn Tracker.typical_wait(self) -> Bounds? {
+  claim (result is none) == (@latest.departures == @window_start().departures)
+
+  @window.start().waits_since.mean()
+}
+
 // Says when the backlog will clear, if it has been falling both over the window and since the
 // previous reading.
 pub fn Tracker.forecast(self) -> Forecast {
@@ -128,7 +144,7 @@ pub fn Tracker.forecast(self) -> Forecast {
 }
 
 // Returns the reading that the window is measured from.
-pub fn Tracker.window_start(self) -> Reading { @window.start() }
+pub fn Tracker.window_start(self) -> Reading { @window.start().reading }
 
 // Returns how many checkpoints are being kept.
 pub fn Tracker.checkpoint_count(self) -> Int {

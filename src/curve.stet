@@ -8,7 +8,8 @@ import ./readings { is_true_count }
 pub data Checkpoint { at: Moment, arrivals: Int }
 
 // When an item can have arrived. There's no earliest time for one that came before any checkpoint.
-pub data Arrival { earliest: Moment?, latest: Moment }
+// The same times hold for the items behind it, up to `last_item`.
+pub data Arrival { earliest: Moment?, latest: Moment, last_item: Int }
 
 pub type Curve { pub readonly points: List<Checkpoint> }
   claim @points.size >= 1
@@ -64,7 +65,7 @@ pub fn Curve.arrival_of(self, item: Int) -> Arrival {
 
   counted = @points.partition_point(point => point.arrivals < item)
   earliest: Moment? = if counted > 0 { @points[counted - 1].at } else { none }
-  Arrival { earliest, latest: @points[counted].at }
+  Arrival { earliest, latest: @points[counted].at, last_item: @points[counted].arrivals }
 }
 
 pub spec fn Curve.newest(self) -> Checkpoint { @points[@points.size - 1] }

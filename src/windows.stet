@@ -1,23 +1,36 @@
-// Remembers where the queue stood about one window ago, without keeping every reading since.
+// Remembers where the queue stood about one window ago, and how long the items that have left since
+// then had waited, without keeping every reading.
 import ./readings { Reading }
+import ./waits { Waits, no_waits }
 
 // Marks are at least this fraction of a window apart, which limits how many there are.
 const steps_per_window = 8
 
 pub type WindowLength = Duration where it > 0s
 
-pub type Window { pub readonly length: WindowLength, pub readonly marks: List<Reading> }
+// A reading that the window starts from, or will later.
+pub data Mark { reading: Reading, waits_since: Waits }
+
+pub type Window { length: WindowLength, pub readonly marks: List<Mark> }
   claim @marks.size >= 1
 
 pub fn Window.new(length: WindowLength, first: Reading) -> Window {
-  Window { length, marks: [first] }
+  Window { length, marks: [Mark { reading: first, waits_since: no_waits() }] }
 }
 
-// Returns the newest mark that's at least a window old, or the first reading if none is.
-pub fn Window.start(self) -> Reading { @marks[0] }
+// Returns the newest mark that's at least a window old, or the first if none is.
+pub fn Window.start(self) -> Mark { @marks[0] }
 
-pub fn Window.advance(edit self, reading: Reading) {
-  since_last_mark = reading.at - @marks[@marks.size - 1].at
-  if since_last_mark * steps_per_window >= @length { @marks.push(reading) }
-  while @marks.size > 1 and reading.at - @marks[1].at >= @length { _ = @marks.remove(0) }
+// Takes a new reading, and the waits of the items that have left since the last one.
+pub fn Window.advance(edit self, reading: Reading, waits: Waits) {
+  proved require every mark in @marks { mark.waits_since.count + waits.count <= Int.max_value() }
+
+  for edit mark in @marks { mark.waits_since = mark.waits_since.plus(waits) }
+
+  since_last_mark = reading.at - @marks[@marks.size - 1].reading.at
+  if since_last_mark * steps_per_window >= @length {
+    @marks.push(Mark { reading, waits_since: no_waits() })
+  }
+
+  while @marks.size > 1 and reading.at - @marks[1].reading.at >= @length { _ = @marks.remove(0) }
 }

@@ -7,8 +7,8 @@ test "a window starts just over its length ago, and keeps few marks" (gaps: List
     for gap in gaps {
       now += Int(gap) * 1us
       longest_gap = max(longest_gap, Int(gap) * 1us)
-      window.advance(idle_at(now))
-      covered = now - window.start().at
+      window.advance(idle_at(now), no_waits())
+      covered = now - window.start().reading.at
       expect covered >= min(length, now - Moment.epoch())
       expect covered <= length + length / 8 + longest_gap
       expect window.marks.size <= 9

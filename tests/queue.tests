@@ -4,6 +4,7 @@ import random
 
 pub type Step = arrive(Few) | leave(Few) | wait(Few) | read
 pub type Few = Int where 0 <= it <= 9
+pub type SmallCapacity = Int where 3 <= it <= 12
 
 pub data Queue { now: Moment = Moment.epoch(), arrived: List<Moment> = [], left: List<Moment> = [] }
 
@@ -24,6 +25,11 @@ pub fn Queue.reading(self) -> Reading {
 
 // The ages of the items that are waiting, oldest first.
 pub fn Queue.ages(self) -> List<Duration> { @arrived[@left.size..].map(time => @now - time) }
+
+// The waits of the items that have left, in order.
+pub fn Queue.waits(self) -> List<Duration> {
+  List.filled_by(@left.size, index => @left[index] - @arrived[index])
+}
 
 pub fn queue_after(steps: [Step]) -> Queue {
   var queue = Queue {}

@@ -1,8 +1,6 @@
 import backlog { Tracker }
 import ./helpers { between, reading }
-import ./queue { Queue, long_run }
-
-type SmallCapacity = Int where 3 <= it <= 12
+import ./queue { Queue, SmallCapacity, long_run }
 
 test "true ages stay in bounds as checkpoints are dropped" (seed: Int, capacity: SmallCapacity) {
   var queue = Queue {}, tracker = Tracker.new(queue.reading(), capacity)

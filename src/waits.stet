@@ -1,0 +1,72 @@
+// How long items that have left had waited, added up so that their mean can be bounded.
+import ./bounds { Bounds }
+import ./curve { Curve }
+import ./readings { Reading }
+
+// No two Moments are more microseconds apart than this.
+const longest_wait = 1 << 60
+
+// Bounds on the sum of the waits of `count` items, in microseconds. As in Bounds, there's no
+// `at_most` if one of those items has no earliest time of arrival.
+pub type Waits { pub readonly count: Int = 0, at_least: i128 = 0, at_most: i128? = 0 }
+  claim 0 <= @at_least <= @count * longest_wait
+  claim if @at_most is some(most) { 0 <= most <= @count * longest_wait }
+
+pub fn no_waits() -> Waits { Waits {} }
+
+// Bounds the waits of the items that left between two readings. The curve has to reach `now`.
+pub fn between(previous: Reading, now: Reading, curve: Curve) -> Waits {
+  proved require 0 <= previous.departures <= now.departures <= curve.newest().arrivals
+  proved require curve.newest().at == now.at
+  claim result.count == now.departures - previous.departures
+
+  var total = no_waits(), done = previous.departures
+  while done < now.departures {
+    invariant previous.departures <= done <= now.departures
+    invariant total.count == done - previous.departures
+    decreases now.departures - done
+
+    // Items that arrived between the same two checkpoints are taken together. They left somewhere
+    // between the two readings, which for a quick item may be as soon as it arrived.
+    arrival = curve.arrival_of(done + 1)
+    count = min(arrival.last_item, now.departures) - done
+    total = total.plus(repeated(count, Bounds {
+      at_least: max(previous.at - arrival.latest, 0s),
+      at_most: arrival.earliest.map(time => now.at - time),
+    }))
+
+    done += count
+  }
+
+  total
+}
+
+fn repeated(count: Int, wait: Bounds) -> Waits {
+  proved require count >= 0 and wait.at_least >= 0s
+  proved require if wait.at_most is some(most) { most >= 0s }
+
+  Waits {
+    count,
+    at_least: i128(count) * wait.at_least.micros(),
+    at_most: wait.at_most.map(most => i128(count) * most.micros()),
+  }
+}
+
+pub fn Waits.plus(self, other: Waits) -> Waits {
+  proved require @count + other.count <= Int.max_value()
+
+  Waits {
+    count: @count + other.count,
+    at_least: @at_least + other.at_least,
+    at_most: if @at_most is some(a) and other.at_most is some(b) { a + b } else { none },
+  }
+}
+
+// Returns bounds on the mean wait, or none if there are no items. Each end is rounded outward.
+pub fn Waits.mean(self) -> Bounds? {
+  if @count == 0 { return none }
+  Bounds {
+    at_least: Int(@at_least / @count) * 1us,
+    at_most: @at_most.map(most => Int((most + @count - 1) / @count) * 1us),
+  }
+}
