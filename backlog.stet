@@ -8,7 +8,8 @@ must only panic explicitly
 import ./src/bounds
 import ./src/curve { Checkpoint, Curve }
 import ./src/forecasts { outpaced }
-import ./src/readings { backlog_at, in_order, is_possible, is_true_count }
+import ./src/readings { backlog_at, in_order, is_possible }
+import ./src/truth { Truth, is_causal, is_true_count, is_true_reading, total_wait }
 import ./src/waits
 import ./src/windows { Window }
 
@@ -53,6 +54,12 @@ pub fn Tracker.new(first: Reading, capacity: Capacity = 256, window: WindowLengt
     if succeeds and is_true_count(first.at, first.arrivals, arrived) { result.agrees_with(arrived) }
   }
 
+  claim every truth: Truth {
+    if succeeds and is_causal(truth) and is_true_reading(first, truth) {
+      result.waits_agree_with(truth)
+    }
+  }
+
   readings.check(first)
   Tracker {
     latest: first,
@@ -75,6 +82,12 @@ pub fn Tracker.record(edit self, reading: Reading) fails Refusal {
   claim every arrived: [Moment] {
     if (old self).agrees_with(arrived) and is_true_count(reading.at, reading.arrivals, arrived) {
       @agrees_with(arrived)
+    }
+  }
+
+  claim every truth: Truth {
+    if (old self).waits_agree_with(truth) and is_true_reading(reading, truth) {
+      @waits_agree_with(truth)
     }
   }
 
@@ -158,4 +171,16 @@ fn checkpoint_of(reading: Reading) -> Checkpoint {
 }
 
 // Whether all that the tracker remembers is true of items that really arrived at these times.
-pub spec fn Tracker.agrees_with(self, arrived: [Moment]) -> Bool { @curve.agrees_with(arrived) }
+internal spec fn Tracker.agrees_with(self, arrived: [Moment]) -> Bool {
+  @curve.agrees_with(arrived)
+}
+
+// The same, and of when they really left.
+internal spec fn Tracker.waits_agree_with(self, truth: Truth) -> Bool {
+  is_causal(truth)
+    and is_true_reading(@latest, truth)
+    and @agrees_with(truth.arrived)
+    and every mark in @window.marks {
+      mark.waits_since.covers(total_wait(truth, mark.reading.departures, @latest.departures))
+    }
+}

@@ -1,7 +1,7 @@
 // Laws about a whole run of readings. This file is only here for its proofs, and the package's
 // users can't import it.
-import ./backlog { Bounds, Capacity, Reading, Refusal, Tracker }
-import ./src/readings { is_true_count }
+import ./backlog { Bounds, Capacity, Reading, Refusal, Tracker, WindowLength }
+import ./src/truth { Truth, is_causal, is_true_count, is_true_reading, total_wait }
 
 // Whatever the capacity, and whenever the items really arrived, true readings give true ages.
 pub fn ages_are_true(
@@ -33,6 +33,45 @@ pub fn ages_are_true(
   }
 
   tracker
+}
+
+// Whenever the items really came and went, true readings give bounds on their true mean wait.
+pub fn typical_wait_is_true(
+  first: Reading,
+  later: [Reading],
+  capacity: Capacity,
+  window: WindowLength,
+) -> Tracker fails Refusal {
+  claim every truth: Truth {
+    if succeeds and are_true(first, later, truth) and result.typical_wait() is some(bounds) {
+      from = result.window_start().departures
+      to = result.latest.departures
+      holds_mean(bounds, total_wait(truth, from, to), to - from)
+    }
+  }
+
+  var tracker = Tracker.new(first, capacity, window)
+  for reading in later {
+    invariant every truth: Truth {
+      if are_true(first, later, truth) { tracker.waits_agree_with(truth) }
+    }
+
+    tracker.record(reading) catch _ { continue }
+  }
+
+  tracker
+}
+
+spec fn are_true(first: Reading, later: [Reading], truth: Truth) -> Bool {
+  is_causal(truth)
+    and is_true_reading(first, truth)
+    and every each in later { is_true_reading(each, truth) }
+}
+
+// Whether `total / count` microseconds is within the bounds, with no rounding.
+spec fn holds_mean(bounds: Bounds, total: Int, count: Int) -> Bool {
+  bounds.at_least.micros() * count <= total
+    and if bounds.at_most is some(most) { total <= most.micros() * count }
 }
 
 spec fn holds(bounds: Bounds, time: Duration) -> Bool {

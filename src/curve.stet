@@ -3,7 +3,7 @@
 // Items are numbered from 1 in the order that they arrived. Each checkpoint is copied from a real
 // reading, and is never moved or averaged, so whatever it says about an item is certain.
 
-import ./readings { is_true_count }
+import ./truth { is_true_count }
 
 pub data Checkpoint { at: Moment, arrivals: Int }
 

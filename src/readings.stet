@@ -48,11 +48,3 @@ pub spec fn in_order(earlier: Reading, later: Reading) -> Bool {
     and earlier.arrivals <= later.arrivals
     and earlier.departures <= later.departures
 }
-
-// Whether `total` is a true count, at `at`, of events that happened at `times`. An event at that
-// very moment may have been counted or not.
-pub spec fn is_true_count(at: Moment, total: Int, times: [Moment]) -> Bool {
-  total <= times.size and every index, time in times {
-    if index < total { time <= at } else { time >= at }
-  }
-}

@@ -2,6 +2,9 @@
 import ./bounds { Bounds }
 import ./curve { Curve }
 import ./readings { Reading }
+import ./truth {
+  Truth, is_causal, is_true_reading, total_is_at_least, total_is_at_most, total_wait, wait_of,
+}
 
 // No two Moments are more microseconds apart than this.
 const longest_wait = 1 << 60
@@ -19,22 +22,46 @@ pub fn between(previous: Reading, now: Reading, curve: Curve) -> Waits {
   proved require 0 <= previous.departures <= now.departures <= curve.newest().arrivals
   proved require curve.newest().at == now.at
   claim result.count == now.departures - previous.departures
+  claim every truth: Truth {
+    if is_true_step(previous, now, curve, truth) {
+      result.covers(total_wait(truth, previous.departures, now.departures))
+    }
+  }
 
   var total = no_waits(), done = previous.departures
   while done < now.departures {
     invariant previous.departures <= done <= now.departures
     invariant total.count == done - previous.departures
+    invariant every truth: Truth {
+      if is_true_step(previous, now, curve, truth) {
+        total.covers(total_wait(truth, previous.departures, done))
+      }
+    }
+
     decreases now.departures - done
 
     // Items that arrived between the same two checkpoints are taken together. They left somewhere
     // between the two readings, which for a quick item may be as soon as it arrived.
     arrival = curve.arrival_of(done + 1)
     count = min(arrival.last_item, now.departures) - done
-    total = total.plus(repeated(count, Bounds {
+    wait = Bounds {
       at_least: max(previous.at - arrival.latest, 0s),
       at_most: arrival.earliest.map(time => now.at - time),
-    }))
+    }
 
+    batch = repeated(count, wait)
+    prove every truth: Truth {
+      if is_true_step(previous, now, curve, truth) {
+        batch.covers(total_wait(truth, done, done + count))
+      }
+    } by {
+      if is_true_step(previous, now, curve, truth) {
+        total_is_at_least(truth, done, done + count, wait.at_least.micros())
+        if wait.at_most is some(most) { total_is_at_most(truth, done, done + count, most.micros()) }
+      }
+    }
+
+    total = total.plus(batch)
     done += count
   }
 
@@ -69,4 +96,15 @@ pub fn Waits.mean(self) -> Bounds? {
     at_least: Int(@at_least / @count) * 1us,
     at_most: @at_most.map(most => Int((most + @count - 1) / @count) * 1us),
   }
+}
+
+pub spec fn Waits.covers(self, total: Int) -> Bool {
+  @at_least <= total and if @at_most is some(most) { total <= most }
+}
+
+spec fn is_true_step(previous: Reading, now: Reading, curve: Curve, truth: Truth) -> Bool {
+  is_causal(truth)
+    and is_true_reading(previous, truth)
+    and is_true_reading(now, truth)
+    and curve.agrees_with(truth.arrived)
 }
