@@ -3,7 +3,7 @@
 
 pub module
 
-must only panic explicitly
+must not panic
 
 import ./src/bounds
 import ./src/curve { Checkpoint, Curve }
@@ -50,6 +50,7 @@ pub fn Tracker.new(first: Reading, capacity: Capacity = 256, window: WindowLengt
     fails Refusal {
   claim succeeds == is_possible(first)
   claim if succeeds { result.latest == first and result.capacity == capacity }
+  claim if succeeds { result.previous is none and result.window_start() == first }
   claim every arrived: [Moment] {
     if succeeds and is_true_count(first.at, first.arrivals, arrived) { result.agrees_with(arrived) }
   }
@@ -76,6 +77,11 @@ pub fn Tracker.record(edit self, reading: Reading) fails Refusal {
   claim if succeeds { @latest == reading } else { identical(self, old self) }
   claim if succeeds {
     @previous == if reading.at > old @latest.at { some(old @latest) } else { old @previous }
+  }
+
+  // The window always starts at a real reading.
+  claim every mark in @window.marks {
+    mark.reading == reading or (old @window.marks).any(kept => kept.reading == mark.reading)
   }
 
   claim @capacity == old @capacity
@@ -142,6 +148,9 @@ pub fn Tracker.typical_wait(self) -> Bounds? {
 // previous reading.
 pub fn Tracker.forecast(self) -> Forecast {
   claim (result is :empty) == (@backlog() == 0)
+  claim (result is :not_draining)
+    == (@backlog() > 0 and @previous is some(previous) and not outpaced(previous, @latest))
+
   claim (result is :clears_in(_) | :barely_draining)
     == (@backlog() > 0
       and @previous is some(previous)

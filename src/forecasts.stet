@@ -5,6 +5,7 @@ pub type Forecast =
   | empty
   | too_early  // No time has passed since the first reading, so there's no pace to go by.
   | not_draining
+  | just_turned      // It has fallen since the previous reading, but not yet over the whole window.
   | barely_draining  // It would take longer than a Duration can hold, which is some 36,000 years.
   | clears_in(Clearing)
 
@@ -18,6 +19,7 @@ pub Forecast is Shown {
       :empty => "empty"
       :too_early => "too early to tell"
       :not_draining => "not draining"
+      :just_turned => "just turned"
       :barely_draining => "barely draining"
       :clears_in(clearing) => "clears in {clearing.soonest} to {clearing.latest}"
     }
@@ -31,9 +33,8 @@ pub fn forecast(start: Reading, previous: Reading, now: Reading) -> Forecast {
   proved require is_possible(start) and is_possible(previous) and is_possible(now)
   proved require start.at < now.at and previous.at < now.at and now.departures < now.arrivals
 
-  if backlog_at(now) >= backlog_at(start) or backlog_at(now) >= backlog_at(previous) {
-    return :not_draining
-  }
+  if backlog_at(now) >= backlog_at(previous) { return :not_draining }
+  if backlog_at(now) >= backlog_at(start) { return :just_turned }
 
   by_window = time_to_clear(start, now) else return :barely_draining
   by_last_step = time_to_clear(previous, now) else return :barely_draining
@@ -47,6 +48,11 @@ pub fn forecast(start: Reading, previous: Reading, now: Reading) -> Forecast {
 // too long for a Duration.
 fn time_to_clear(earlier: Reading, now: Reading) -> Duration? {
   proved require is_possible(earlier) and is_possible(now) and outpaced(earlier, now)
+
+  // At that pace the backlog is gone after this time, and not a microsecond sooner.
+  spec net = (now.departures - earlier.departures) - (now.arrivals - earlier.arrivals)
+  spec needed = (now.arrivals - now.departures) * (now.at.micros() - earlier.at.micros())
+  claim if result is some(time) { (time.micros() - 1) * net < needed <= time.micros() * net }
 
   drained = backlog_at(earlier) - backlog_at(now)
   micros = try (now.at - earlier.at).micros().mul_div(backlog_at(now), drained, :ceiling)

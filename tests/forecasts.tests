@@ -41,7 +41,7 @@ test "a consumer that stalls loses its forecast at once" {
 
 test "a dip in a growing backlog gives no forecast until the growth has left the window" {
   history = [reading(0, 0, 0), reading(60, 1000, 0), reading(120, 1000, 100)]
-  expect forecast_after(history, window: 61s) == :not_draining
+  expect forecast_after(history, window: 61s) == :just_turned
   expect forecast_after(history, window: 60s) == clears_in(9m, 9m)
 }
 
@@ -59,9 +59,9 @@ test "a time is rounded up, and one that's too long to hold isn't given" {
 }
 
 test "a forecast prints in words" {
-  forecasts: List<Forecast> = [:empty, :too_early, :not_draining, :barely_draining]
+  forecasts: List<Forecast> = [:empty, :too_early, :not_draining, :just_turned, :barely_draining]
   expect forecasts.map(each => "{each}").join(", ")
-    == "empty, too early to tell, not draining, barely draining"
+    == "empty, too early to tell, not draining, just turned, barely draining"
   expect "{clears_in(1s, 2s)}" == "clears in 1s to 2s"
 }
 
