@@ -12,3 +12,9 @@
 4. The true typical wait lies within the reported bounds too.
 5. A clearing time is offered only while departures outpace arrivals.
 6. A tracker never keeps more checkpoints than it was told to.
+
+## Other rules
+- Readings may share a time. "The previous reading" is the last one with an earlier time, so repeating a reading doesn't change the forecast.
+- The window starts at a reading that's at least `window` old, or at the first reading until there is one. It may reach back further by an eighth of `window` and one gap between readings.
+- Bounds include both ends. A mean's are rounded outward to a microsecond, and a clearing time is rounded up.
+- A reading that's wrongly far ahead, in its time or its totals, can't be told from a true one. It's accepted, and later ones are refused until they pass it. Starting a new tracker is the way out.
