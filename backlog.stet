@@ -73,6 +73,7 @@ pub fn Tracker.new(first: Reading, capacity: Capacity = 256, window: WindowLengt
 
 // Takes the queue's newest totals. A reading that's refused changes nothing.
 pub fn Tracker.record(edit self, reading: Reading) fails Refusal {
+  claim terminates
   claim succeeds == (is_possible(reading) and in_order(old @latest, reading))
   claim if succeeds { @latest == reading } else { identical(self, old self) }
   claim if succeeds {

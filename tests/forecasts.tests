@@ -58,6 +58,12 @@ test "a time is rounded up, and one that's too long to hold isn't given" {
   }
 }
 
+test "a drain that has slowed to almost nothing gives no time" {
+  size = 4_000_000_000_000
+  history = [reading(0, size, 0), reading(1, size, size / 2), reading(2, size, size / 2 + 1)]
+  expect forecast_after(history) == :barely_draining
+}
+
 test "a forecast prints in words" {
   forecasts: List<Forecast> = [:empty, :too_early, :not_draining, :just_turned, :barely_draining]
   expect forecasts.map(each => "{each}").join(", ")
