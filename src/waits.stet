@@ -56,6 +56,7 @@ pub fn between(previous: Reading, now: Reading, curve: Curve) -> Waits {
       }
     } by {
       if is_true_step(previous, now, curve, truth) {
+        // Each item's wait is within `wait`, so their sum is within `count` times it.
         total_is_at_least(truth, done, done + count, wait.at_least.micros())
         if wait.at_most is some(most) { total_is_at_most(truth, done, done + count, most.micros()) }
       }
