@@ -63,6 +63,9 @@ fn cost_of_dropping(points: [Checkpoint], index: Int) -> Duration {
 pub fn Curve.arrival_of(self, item: Int) -> Arrival {
   proved require item <= @newest().arrivals
 
+  // This lets `stet add`, which doesn't run the full proofs, see that `waits.between` ends.
+  claim result.last_item >= item
+
   counted = @points.partition_point(point => point.arrivals < item)
   earliest: Moment? = if counted > 0 { @points[counted - 1].at } else { none }
   Arrival { earliest, latest: @points[counted].at, last_item: @points[counted].arrivals }
