@@ -3,12 +3,13 @@
 import ./backlog { Bounds, Capacity, Reading, Refusal, Tracker, WindowLength }
 import ./src/truth { Truth, is_causal, is_true_count, is_true_reading, total_wait }
 
-// Whatever the capacity, and whenever the items really arrived, true readings give true ages.
+// Whatever the options, and whenever the items really arrived, true readings give true ages.
 pub fn ages_are_true(
   arrived: [Moment],
   first: Reading,
   later: [Reading],
   capacity: Capacity,
+  window: WindowLength,
 ) -> Tracker fails Refusal {
   proved require is_true_count(first.at, first.arrivals, arrived)
   proved require every each in later { is_true_count(each.at, each.arrivals, arrived) }
@@ -25,7 +26,7 @@ pub fn ages_are_true(
     }
   }
 
-  var tracker = Tracker.new(first, capacity)
+  var tracker = Tracker.new(first, capacity, window)
   for reading in later {
     invariant tracker.agrees_with(arrived)
 
