@@ -86,6 +86,10 @@ pub fn Tracker.record(edit self, reading: Reading) fails Refusal {
   }
 
   claim @capacity == old @capacity
+
+  // Thinning costs the oldest item nothing, even if it has only now become the oldest.
+  claim if succeeds and @backlog() > 0 { @keeps_bounds(old self, 0) }
+
   claim every arrived: [Moment] {
     if (old self).agrees_with(arrived) and is_true_count(reading.at, reading.arrivals, arrived) {
       @agrees_with(arrived)
@@ -193,4 +197,15 @@ internal spec fn Tracker.waits_agree_with(self, truth: Truth) -> Bool {
     and every mark in @window.marks {
       mark.waits_since.covers(total_wait(truth, mark.reading.departures, @latest.departures))
     }
+}
+
+// Whether the item at `place` has the bounds that it had one reading ago, plus the time since then.
+// If it hadn't arrived, its age is anything up to that time.
+spec fn Tracker.keeps_bounds(self, before: Tracker, place: Int) -> Bool {
+  age = @age_at(place) else return false
+  elapsed = @latest.at - before.latest.at
+  place_before = place + (@latest.departures - before.latest.departures)
+  was = before.age_at(place_before) else return age == Bounds { at_least: 0s, at_most: elapsed }
+  age.at_least == was.at_least + elapsed
+    and if was.at_most is some(most) { age.at_most == most + elapsed } else { age.at_most is none }
 }

@@ -19,12 +19,30 @@ pub fn Curve.new(first: Checkpoint) -> Curve { Curve { points: [first] } }
 
 pub fn Curve.push(edit self, point: Checkpoint) {
   proved require precedes(@newest(), point)
+  claim @points == old @points + [point]
+  claim every item: Int {
+    if item <= (old self).newest().arrivals { @arrival_of(item) == (old self).arrival_of(item) }
+  }
+
+  claim every item: Int {
+    if (old self).newest().arrivals < item <= point.arrivals {
+      @arrival_of(item).earliest == (old self).newest().at and @arrival_of(item).latest == point.at
+    }
+  }
 
   @points.push(point)
 }
 
 // Drops the checkpoints that only describe items that have left.
 pub fn Curve.forget(edit self, departures: Int) {
+  claim @newest() == (old self).newest()
+  claim @points.size <= old @points.size
+  claim @points == (old @points)[old @points.size - @points.size..]
+  claim if @points.size > 1 { @points[1].arrivals > departures }
+  claim every item: Int {
+    if departures < item <= @newest().arrivals { @arrival_of(item) == (old self).arrival_of(item) }
+  }
+
   passed = @points.partition_point(point => point.arrivals <= departures)
   if passed > 1 { @points.remove_range(0, passed - 1) }
 }
@@ -33,6 +51,11 @@ pub fn Curve.forget(edit self, departures: Int) {
 // what bounds the oldest item's age, and so does the newest.
 pub fn Curve.thin(edit self) {
   require @points.size >= 4
+  claim @points.size == old @points.size - 1 and @newest() == (old self).newest()
+  claim every point in @points { (old @points).has(point) }
+  claim every item: Int {
+    if item <= old @points[1].arrivals { @arrival_of(item) == (old self).arrival_of(item) }
+  }
 
   var cheapest = 2, lowest_cost = cost_of_dropping(@points, 2)
   for index in 3..@points.size - 1 {

@@ -24,6 +24,11 @@ pub fn Window.start(self) -> Mark { @marks[0] }
 // Takes a new reading, and the waits of the items that have left since the last one.
 pub fn Window.advance(edit self, reading: Reading, waits: Waits) {
   proved require every mark in @marks { mark.waits_since.count + waits.count <= Int.max_value() }
+  claim every mark in @marks {
+    (mark.reading == reading and mark.waits_since == no_waits()) or any kept in old @marks {
+      mark.reading == kept.reading and mark.waits_since == kept.waits_since.plus(waits)
+    }
+  }
 
   for edit mark in @marks { mark.waits_since = mark.waits_since.plus(waits) }
 

@@ -41,6 +41,12 @@ test "a stuck item's range never widens" {
   }
 }
 
+test "an item that becomes the oldest in a full tracker keeps its range" {
+  var tracker = Tracker.new(reading(0, 0, 0), capacity: 3)
+  for each in [reading(10, 1, 0), reading(20, 2, 0), reading(30, 3, 1)] { tracker.record(each) }
+  expect tracker.oldest_age() == between(10s, 20s)
+}
+
 test "checkpoints that say nothing new go first, so quiet spells cost no accuracy" {
   // Ten items arrive just before seconds 1, 1001 and 2001, and each reading comes twice.
   var tracker = Tracker.new(reading(0, 0, 0), capacity: 7)
