@@ -87,6 +87,13 @@ pub fn Tracker.record(edit self, reading: Reading) fails Refusal {
 
   claim @capacity == old @capacity
 
+  // A tracker only thins when it has to, and until then no item's range widens.
+  spec needed = curve.needed_for(old @curve.points + [checkpoint_of(reading)], reading.departures)
+  claim if succeeds { @checkpoint_count() == min(needed, @capacity) }
+  claim if succeeds and needed <= @capacity {
+    every place in 0..@backlog() { @keeps_bounds(old self, place) }
+  }
+
   // Thinning costs the oldest item nothing, even if it has only now become the oldest.
   claim if succeeds and @backlog() > 0 { @keeps_bounds(old self, 0) }
 
@@ -175,7 +182,7 @@ pub fn Tracker.window_start(self) -> Reading { @window.start().reading }
 
 // Returns how many checkpoints are being kept.
 pub fn Tracker.checkpoint_count(self) -> Int {
-  claim 1 <= result <= @capacity
+  claim result == @curve.points.size and 1 <= result <= @capacity
 
   @curve.points.size
 }

@@ -36,7 +36,7 @@ pub fn Curve.push(edit self, point: Checkpoint) {
 // Drops the checkpoints that only describe items that have left.
 pub fn Curve.forget(edit self, departures: Int) {
   claim @newest() == (old self).newest()
-  claim @points.size <= old @points.size
+  claim @points.size == needed_for(old @points, departures)
   claim @points == (old @points)[old @points.size - @points.size..]
   claim if @points.size > 1 { @points[1].arrivals > departures }
   claim every item: Int {
@@ -99,6 +99,12 @@ pub spec fn Curve.newest(self) -> Checkpoint { @points[@points.size - 1] }
 // Whether every checkpoint is true of items that really arrived at these times.
 pub spec fn Curve.agrees_with(self, arrived: [Moment]) -> Bool {
   every point in @points { is_true_count(point.at, point.arrivals, arrived) }
+}
+
+// How many of these checkpoints describe items that are waiting: those that count one of them, and
+// the last that doesn't, if there is one.
+pub spec fn needed_for(points: [Checkpoint], departures: Int) -> Int {
+  min(points.count(point => point.arrivals > departures) + 1, points.size)
 }
 
 spec fn precedes(a: Checkpoint, b: Checkpoint) -> Bool { a.at <= b.at and a.arrivals <= b.arrivals }

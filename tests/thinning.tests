@@ -78,3 +78,18 @@ test "checkpoints go when their items have left" {
   tracker.record(reading(102, 100, 100))
   expect tracker.checkpoint_count() == 1
 }
+
+test "a tracker fills up before it thins, and by default that's at 256 checkpoints" {
+  first = reading(0, 0, 0)
+  (fresh, capacity) = each((Tracker.new(first), 256), (Tracker.new(first, capacity: 1000), 1000))
+  var tracker = fresh
+  for second in 1..=capacity + 10 {
+    tracker.record(reading(second, second, 0))
+    expect tracker.checkpoint_count() == min(second + 1, capacity)
+    is_exact = every place in 0..second {
+      tracker.age_at(place) == between((second - place - 1) * 1s, (second - place) * 1s)
+    }
+
+    expect is_exact == (second < capacity)
+  }
+}
