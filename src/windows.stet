@@ -11,8 +11,9 @@ pub type WindowLength = Duration where it > 0s
 // A reading that the window starts from, or will later.
 pub data Mark { reading: Reading, waits_since: Waits }
 
-pub type Window { length: WindowLength, pub readonly marks: List<Mark> }
-  claim @marks.size >= 1
+pub type Window { pub readonly length: WindowLength, pub readonly marks: List<Mark> }
+  claim 1 <= @marks.size <= 9
+  claim are_spaced(@marks, @length)
 
 pub fn Window.new(length: WindowLength, first: Reading) -> Window {
   Window { length, marks: [Mark { reading: first, waits_since: no_waits() }] }
@@ -24,11 +25,14 @@ pub fn Window.start(self) -> Mark { @marks[0] }
 // Takes a new reading, and the waits of the items that have left since the last one.
 pub fn Window.advance(edit self, reading: Reading, waits: Waits) {
   proved require every mark in @marks { mark.waits_since.count + waits.count <= Int.max_value() }
+  proved require every mark in @marks { mark.reading.at <= reading.at }
   claim every mark in @marks {
     (mark.reading == reading and mark.waits_since == no_waits()) or any kept in old @marks {
       mark.reading == kept.reading and mark.waits_since == kept.waits_since.plus(waits)
     }
   }
+
+  claim @length == old @length
 
   for edit mark in @marks { mark.waits_since = mark.waits_since.plus(waits) }
 
@@ -38,4 +42,25 @@ pub fn Window.advance(edit self, reading: Reading, waits: Waits) {
   }
 
   while @marks.size > 1 and reading.at - @marks[1].reading.at >= @length { _ = @marks.remove(0) }
+
+  // All but the first are less than a window old, and only eight fit in that time.
+  proof if @marks.size > 9 { spacing_adds_up(@marks, @length, 1, 9) }
+}
+
+// Whether each mark is at least an eighth of a window after the one before.
+spec fn are_spaced(marks: [Mark], length: Duration) -> Bool {
+  every index in 1..marks.size { time_between(marks, index - 1, index) * 8 >= length.micros() }
+}
+
+spec fn time_between(marks: [Mark], from: Int, to: Int) -> Int {
+  require 0 <= from <= to < marks.size
+
+  marks[to].reading.at.micros() - marks[from].reading.at.micros()
+}
+
+proof fn spacing_adds_up(marks: [Mark], length: Duration, from: Int, to: Int) {
+  require are_spaced(marks, length), 0 <= from <= to < marks.size
+  claim time_between(marks, from, to) * 8 >= (to - from) * length.micros()
+
+  if from < to { spacing_adds_up(marks, length, from, to - 1) }
 }
