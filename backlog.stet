@@ -51,6 +51,7 @@ pub fn Tracker.new(first: Reading, capacity: Capacity = 256, window: WindowLengt
   claim succeeds == is_possible(first)
   claim if succeeds { result.latest == first and result.capacity == capacity }
   claim if succeeds { result.previous is none and result.window_start() == first }
+  claim if succeeds { result.window_length() == window }
   claim every arrived: [Moment] {
     if succeeds and is_true_count(first.at, first.arrivals, arrived) { result.agrees_with(arrived) }
   }
@@ -85,7 +86,16 @@ pub fn Tracker.record(edit self, reading: Reading) fails Refusal {
     mark.reading == reading or (old @window.marks).any(kept => kept.reading == mark.reading)
   }
 
-  claim @capacity == old @capacity
+  // It only moves to one that's at least a window old, and doesn't fall behind.
+  claim @window_start() == (old self).window_start()
+    or @latest.at - @window_start().at >= @window_length()
+  claim every gap: Duration {
+    if (old self).window_keeps_up(gap) and reading.at - old @latest.at <= gap {
+      @window_keeps_up(gap)
+    }
+  }
+
+  claim @capacity == old @capacity and @window_length() == (old self).window_length()
 
   // A tracker only thins when it has to, and until then no item's range widens.
   spec needed = curve.needed_for(old @curve.points + [checkpoint_of(reading)], reading.departures)
@@ -189,6 +199,16 @@ pub fn Tracker.checkpoint_count(self) -> Int {
 
 fn checkpoint_of(reading: Reading) -> Checkpoint {
   Checkpoint { at: reading.at, arrivals: reading.arrivals }
+}
+
+internal spec fn Tracker.window_length(self) -> Duration { @window.length }
+
+internal spec fn Tracker.window_keeps_up(self, gap: Duration) -> Bool {
+  @window.keeps_up(@latest.at, gap)
+}
+
+internal spec fn Tracker.marks_are_among(self, history: [Reading]) -> Bool {
+  every mark in @window.marks { history.has(mark.reading) }
 }
 
 // Whether all that the tracker remembers is true of items that really arrived at these times.

@@ -63,6 +63,41 @@ pub fn typical_wait_is_true(
   tracker
 }
 
+// Where a run of readings ended, and the longest time from one that was accepted to the next.
+pub data Run { tracker: Tracker, longest_gap: Duration }
+
+// Whatever the readings, the window starts at one of them, about one window ago.
+pub fn window_is_recent(
+  first: Reading,
+  later: [Reading],
+  capacity: Capacity,
+  window: WindowLength,
+) -> Run fails Refusal {
+  claim if succeeds {
+    start = result.tracker.window_start()
+    reach = result.tracker.latest.at - start.at
+    (start == first or (later.has(start) and reach >= window))
+      and (reach.micros() - window.micros() - result.longest_gap.micros()) * 8 < window.micros()
+  }
+
+  var tracker = Tracker.new(first, capacity, window), longest_gap = 0s
+  for reading in later {
+    invariant tracker.window_length() == window and longest_gap >= 0s
+    invariant tracker.window_start() == first
+      or tracker.latest.at - tracker.window_start().at >= window
+    invariant tracker.marks_are_among([first] + later)
+    invariant every gap: Duration {
+      if gap >= longest_gap { tracker.window_keeps_up(gap) }
+    }
+
+    before = tracker.latest
+    tracker.record(reading) catch _ { continue }
+    longest_gap = max(longest_gap, reading.at - before.at)
+  }
+
+  Run { tracker, longest_gap }
+}
+
 spec fn are_true(first: Reading, later: [Reading], truth: Truth) -> Bool {
   is_causal(truth)
     and is_true_reading(first, truth)

@@ -33,6 +33,15 @@ pub fn Window.advance(edit self, reading: Reading, waits: Waits) {
   }
 
   claim @length == old @length
+  claim @start().reading == (old self).start().reading
+    or reading.at - @start().reading.at >= @length
+  claim every before: Moment {
+    every gap: Duration {
+      if (old self).keeps_up(before, gap) and reading.at - before <= gap {
+        @keeps_up(reading.at, gap)
+      }
+    }
+  }
 
   for edit mark in @marks { mark.waits_since = mark.waits_since.plus(waits) }
 
@@ -45,6 +54,16 @@ pub fn Window.advance(edit self, reading: Reading, waits: Waits) {
 
   // All but the first are less than a window old, and only eight fit in that time.
   proof if @marks.size > 9 { spacing_adds_up(@marks, @length, 1, 9) }
+}
+
+// Whether the window has moved on as it should have by `now`, if no two readings in a row were more
+// than `gap` apart: no mark is missing, and none is left that a newer one could replace.
+pub spec fn Window.keeps_up(self, now: Moment, gap: Duration) -> Bool {
+  (now.micros() - @marks[@marks.size - 1].reading.at.micros()) * 8 < @length.micros()
+    and if @marks.size > 1 { now - @marks[1].reading.at < @length }
+    and every index in 1..@marks.size {
+      (time_between(@marks, index - 1, index) - gap.micros()) * 8 < @length.micros()
+    }
 }
 
 // Whether each mark is at least an eighth of a window after the one before.
