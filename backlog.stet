@@ -51,7 +51,10 @@ pub fn Tracker.new(first: Reading, capacity: Capacity = 256, window: WindowLengt
   claim succeeds == is_possible(first)
   claim if succeeds { result.latest == first and result.capacity == capacity }
   claim if succeeds { result.previous is none and result.window_start() == first }
-  claim if succeeds { result.window_length() == window }
+  claim if succeeds {
+    result.window_length() == window and result.began_with(first.arrivals)
+  }
+
   claim every arrived: [Moment] {
     if succeeds and is_true_count(first.at, first.arrivals, arrived) { result.agrees_with(arrived) }
   }
@@ -96,6 +99,10 @@ pub fn Tracker.record(edit self, reading: Reading) fails Refusal {
   }
 
   claim @capacity == old @capacity and @window_length() == (old self).window_length()
+
+  claim every arrivals: Int {
+    if (old self).began_with(arrivals) { @began_with(arrivals) }
+  }
 
   // A tracker only thins when it has to, and until then no item's range widens.
   spec needed = curve.needed_for(old @curve.points + [checkpoint_of(reading)], reading.departures)
@@ -209,6 +216,15 @@ internal spec fn Tracker.window_keeps_up(self, gap: Duration) -> Bool {
 
 internal spec fn Tracker.marks_are_among(self, history: [Reading]) -> Bool {
   every mark in @window.marks { history.has(mark.reading) }
+}
+
+// Whether the only items with no earliest time of arrival are the first `arrivals` of them.
+internal spec fn Tracker.began_with(self, arrivals: Int) -> Bool {
+  max(@curve.points[0].arrivals, @latest.departures) == max(arrivals, @latest.departures)
+    and every mark in @window.marks {
+      mark.waits_since.is_unbounded()
+        == (mark.reading.departures < min(arrivals, @latest.departures))
+    }
 }
 
 // Whether all that the tracker remembers is true of items that really arrived at these times.

@@ -63,6 +63,34 @@ pub fn typical_wait_is_true(
   tracker
 }
 
+// An answer only lacks an upper bound if it's about an item that was waiting at the first reading.
+pub fn upper_bounds_are_given(
+  first: Reading,
+  later: [Reading],
+  capacity: Capacity,
+  window: WindowLength,
+) -> Tracker fails Refusal {
+  claim if succeeds {
+    every place in 0..result.backlog() {
+      result.age_at(place) is some(bounds)
+        and (bounds.at_most is none) == (result.latest.departures + place < first.arrivals)
+    }
+  }
+
+  claim if succeeds and result.typical_wait() is some(bounds) {
+    (bounds.at_most is none) == (result.window_start().departures < first.arrivals)
+  }
+
+  var tracker = Tracker.new(first, capacity, window)
+  for reading in later {
+    invariant tracker.began_with(first.arrivals)
+
+    tracker.record(reading) catch _ { continue }
+  }
+
+  tracker
+}
+
 // Where a run of readings ended, and the longest time from one that was accepted to the next.
 pub data Run { tracker: Tracker, longest_gap: Duration }
 

@@ -39,6 +39,7 @@ pub fn Curve.forget(edit self, departures: Int) {
   claim @points.size == needed_for(old @points, departures)
   claim @points == (old @points)[old @points.size - @points.size..]
   claim if @points.size > 1 { @points[1].arrivals > departures }
+  claim @points[0] == old @points[0] or @points[0].arrivals <= departures
   claim every item: Int {
     if departures < item <= @newest().arrivals { @arrival_of(item) == (old self).arrival_of(item) }
   }
@@ -52,6 +53,7 @@ pub fn Curve.forget(edit self, departures: Int) {
 pub fn Curve.thin(edit self) {
   require @points.size >= 4
   claim @points.size == old @points.size - 1 and @newest() == (old self).newest()
+  claim @points[0] == old @points[0] and @points[1] == old @points[1]
   claim every point in @points { (old @points).has(point) }
   claim every item: Int {
     if item <= old @points[1].arrivals { @arrival_of(item) == (old self).arrival_of(item) }
@@ -85,6 +87,7 @@ fn cost_of_dropping(points: [Checkpoint], index: Int) -> Duration {
 
 pub fn Curve.arrival_of(self, item: Int) -> Arrival {
   proved require item <= @newest().arrivals
+  claim (result.earliest is none) == (item <= @points[0].arrivals)
 
   // This lets `stet add`, which doesn't run the full proofs, see that `waits.between` ends.
   claim result.last_item >= item

@@ -22,6 +22,8 @@ pub fn between(previous: Reading, now: Reading, curve: Curve) -> Waits {
   proved require 0 <= previous.departures <= now.departures <= curve.newest().arrivals
   proved require curve.newest().at == now.at
   claim result.count == now.departures - previous.departures
+  claim result.is_unbounded()
+    == (previous.departures < min(curve.points[0].arrivals, now.departures))
   claim every truth: Truth {
     if is_true_step(previous, now, curve, truth) {
       result.covers(total_wait(truth, previous.departures, now.departures))
@@ -32,6 +34,7 @@ pub fn between(previous: Reading, now: Reading, curve: Curve) -> Waits {
   while done < now.departures {
     invariant previous.departures <= done <= now.departures
     invariant total.count == done - previous.departures
+    invariant total.is_unbounded() == (previous.departures < min(curve.points[0].arrivals, done))
     invariant every truth: Truth {
       if is_true_step(previous, now, curve, truth) {
         total.covers(total_wait(truth, previous.departures, done))
@@ -102,6 +105,8 @@ pub fn Waits.mean(self) -> Bounds? {
 pub spec fn Waits.covers(self, total: Int) -> Bool {
   @at_least <= total and if @at_most is some(most) { total <= most }
 }
+
+pub spec fn Waits.is_unbounded(self) -> Bool { @at_most is none }
 
 spec fn is_true_step(previous: Reading, now: Reading, curve: Curve, truth: Truth) -> Bool {
   is_causal(truth)
