@@ -111,6 +111,17 @@ pub fn Tracker.record(edit self, reading: Reading) fails Refusal {
     every place in 0..@backlog() { @keeps_bounds(old self, place) }
   }
 
+  claim every width: Int {
+    if succeeds
+        and (old self).no_wider_than(width)
+        and (reading.at - old @latest.at).micros() <= width
+        and if @oldest_age() is some(age) {
+          2 * age.at_least.micros() < (width + 1) * (@capacity - 2)
+        } {
+      @no_wider_than(width)
+    }
+  }
+
   // Thinning costs the oldest item nothing, even if it has only now become the oldest.
   claim if succeeds and @backlog() > 0 { @keeps_bounds(old self, 0) }
 
@@ -226,6 +237,8 @@ internal spec fn Tracker.began_with(self, arrivals: Int) -> Bool {
         == (mark.reading.departures < min(arrivals, @latest.departures))
     }
 }
+
+internal spec fn Tracker.no_wider_than(self, width: Int) -> Bool { @curve.no_wider_than(width) }
 
 // Whether all that the tracker remembers is true of items that really arrived at these times.
 internal spec fn Tracker.agrees_with(self, arrived: [Moment]) -> Bool {

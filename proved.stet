@@ -91,8 +91,16 @@ pub fn upper_bounds_are_given(
   tracker
 }
 
-// Where a run of readings ended, and the longest time from one that was accepted to the next.
-pub data Run { tracker: Tracker, longest_gap: Duration }
+// A tracker, the longest time from one reading that it accepted to the next, and the greatest age
+// that it has been sure of. By `ages_are_true`, an item really reached that age.
+pub data Run { tracker: Tracker, longest_gap: Duration = 0s, greatest_age: Duration = 0s }
+
+fn Run.record(edit self, reading: Reading) {
+  before = @tracker.latest
+  @tracker.record(reading) catch _ { return }
+  @longest_gap = max(@longest_gap, reading.at - before.at)
+  if @tracker.oldest_age() is some(age) { @greatest_age = max(@greatest_age, age.at_least) }
+}
 
 // Whatever the readings, the window starts at one of them, about one window ago.
 pub fn window_is_recent(
@@ -108,22 +116,63 @@ pub fn window_is_recent(
       and (reach.micros() - window.micros() - result.longest_gap.micros()) * 8 < window.micros()
   }
 
-  var tracker = Tracker.new(first, capacity, window), longest_gap = 0s
+  var run = Run { tracker: Tracker.new(first, capacity, window) }
   for reading in later {
-    invariant tracker.window_length() == window and longest_gap >= 0s
-    invariant tracker.window_start() == first
-      or tracker.latest.at - tracker.window_start().at >= window
-    invariant tracker.marks_are_among([first] + later)
+    invariant run.tracker.window_length() == window and run.longest_gap >= 0s
+    invariant run.tracker.marks_are_among([first] + later)
+    invariant run.tracker.window_start() == first
+      or run.tracker.latest.at - run.tracker.window_start().at >= window
+
     invariant every gap: Duration {
-      if gap >= longest_gap { tracker.window_keeps_up(gap) }
+      if gap >= run.longest_gap { run.tracker.window_keeps_up(gap) }
     }
 
-    before = tracker.latest
-    tracker.record(reading) catch _ { continue }
-    longest_gap = max(longest_gap, reading.at - before.at)
+    run.record(reading)
   }
 
-  Run { tracker, longest_gap }
+  run
+}
+
+// No age's range is wider than the longest gap between readings, or than 2 / (capacity - 2) of the
+// greatest age, whichever is more.
+pub fn ranges_are_narrow(
+  first: Reading,
+  later: [Reading],
+  capacity: Capacity,
+  window: WindowLength,
+) -> Run fails Refusal {
+  claim if succeeds {
+    every place in 0..result.tracker.backlog() {
+      result.tracker.age_at(place) is some(bounds) and is_within(bounds, widest(result, capacity))
+    }
+  }
+
+  var run = Run { tracker: Tracker.new(first, capacity, window) }
+  for reading in later {
+    invariant run.tracker.capacity == capacity and run.longest_gap >= 0s and run.greatest_age >= 0s
+    invariant every width: Int {
+      if allows(run, capacity, width) { run.tracker.no_wider_than(width) }
+    }
+
+    run.record(reading)
+  }
+
+  prove allows(run, capacity, widest(run, capacity))
+  prove run.tracker.no_wider_than(widest(run, capacity))
+  run
+}
+
+spec fn widest(run: Run, capacity: Capacity) -> Int {
+  max(run.longest_gap.micros(), 2 * run.greatest_age.micros() / (capacity - 2))
+}
+
+// Whether `width` is at least `widest`, said without a division.
+spec fn allows(run: Run, capacity: Capacity, width: Int) -> Bool {
+  run.longest_gap.micros() <= width and 2 * run.greatest_age.micros() < (width + 1) * (capacity - 2)
+}
+
+spec fn is_within(bounds: Bounds, width: Int) -> Bool {
+  if bounds.at_most is some(most) { most.micros() - bounds.at_least.micros() <= width }
 }
 
 spec fn are_true(first: Reading, later: [Reading], truth: Truth) -> Bool {

@@ -54,13 +54,32 @@ pub fn Curve.thin(edit self) {
   require @points.size >= 4
   claim @points.size == old @points.size - 1 and @newest() == (old self).newest()
   claim @points[0] == old @points[0] and @points[1] == old @points[1]
+  claim any dropped in 2..old @points.size - 1 {
+    @points == (old @points).without(dropped) and every other in 2..old @points.size - 1 {
+      cost_of_dropping(old @points, dropped) <= cost_of_dropping(old @points, other)
+    }
+  }
+
   claim every point in @points { (old @points).has(point) }
   claim every item: Int {
     if item <= old @points[1].arrivals { @arrival_of(item) == (old self).arrival_of(item) }
   }
 
+  // The ranges that could be made cover `span` at most twice, so the cheapest is within its share.
+  spec span = (old self).newest().at.micros() - old @points[1].at.micros()
+  claim every width: Int {
+    if (old self).no_wider_than(width) and 2 * span < (width + 1) * (old @points.size - 3) {
+      @no_wider_than(width)
+    }
+  }
+
   var cheapest = 2, lowest_cost = cost_of_dropping(@points, 2)
   for index in 3..@points.size - 1 {
+    invariant 2 <= cheapest < index and lowest_cost == cost_of_dropping(@points, cheapest)
+    invariant every other in 2..index { lowest_cost <= cost_of_dropping(@points, other) }
+    invariant lowest_cost.micros() * (index - 2)
+      <= @points[index].at.micros() + @points[index - 1].at.micros() - 2 * @points[1].at.micros()
+
     cost = cost_of_dropping(@points, index)
     if cost < lowest_cost {
       cheapest = index
@@ -102,6 +121,15 @@ pub spec fn Curve.newest(self) -> Checkpoint { @points[@points.size - 1] }
 // Whether every checkpoint is true of items that really arrived at these times.
 pub spec fn Curve.agrees_with(self, arrived: [Moment]) -> Bool {
   every point in @points { is_true_count(point.at, point.arrivals, arrived) }
+}
+
+// Whether each item that came between two checkpoints has a range of at most `width` microseconds.
+pub spec fn Curve.no_wider_than(self, width: Int) -> Bool {
+  every index in 1..@points.size {
+    if @points[index - 1].arrivals < @points[index].arrivals {
+      @points[index].at.micros() - @points[index - 1].at.micros() <= width
+    }
+  }
 }
 
 // How many of these checkpoints describe items that are waiting: those that count one of them, and
