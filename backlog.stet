@@ -122,6 +122,17 @@ pub fn Tracker.record(edit self, reading: Reading) fails Refusal {
     }
   }
 
+  claim every width: Int {
+    every gap: Duration {
+      if (old self).no_wider_than(width)
+          and (old self).waits_no_wider_than(width + gap.micros())
+          and reading.at - old @latest.at <= gap
+          and gap.micros() <= width {
+        @waits_no_wider_than(width + gap.micros())
+      }
+    }
+  }
+
   // Thinning costs the oldest item nothing, even if it has only now become the oldest.
   claim if succeeds and @backlog() > 0 { @keeps_bounds(old self, 0) }
 
@@ -239,6 +250,10 @@ internal spec fn Tracker.began_with(self, arrivals: Int) -> Bool {
 }
 
 internal spec fn Tracker.no_wider_than(self, width: Int) -> Bool { @curve.no_wider_than(width) }
+
+internal spec fn Tracker.waits_no_wider_than(self, width: Int) -> Bool {
+  @window.no_wider_than(width)
+}
 
 // Whether all that the tracker remembers is true of items that really arrived at these times.
 internal spec fn Tracker.agrees_with(self, arrived: [Moment]) -> Bool {

@@ -134,7 +134,7 @@ pub fn window_is_recent(
 }
 
 // No age's range is wider than the longest gap between readings, or than 2 / (capacity - 2) of the
-// greatest age, whichever is more.
+// greatest age, whichever is more. The typical wait's may be wider by a gap, and by its rounding.
 pub fn ranges_are_narrow(
   first: Reading,
   later: [Reading],
@@ -147,6 +147,10 @@ pub fn ranges_are_narrow(
     }
   }
 
+  claim if succeeds and result.tracker.typical_wait() is some(bounds) {
+    is_within(bounds, widest(result, capacity) + result.longest_gap.micros() + 1)
+  }
+
   var run = Run { tracker: Tracker.new(first, capacity, window) }
   for reading in later {
     invariant run.tracker.capacity == capacity and run.longest_gap >= 0s and run.greatest_age >= 0s
@@ -154,11 +158,20 @@ pub fn ranges_are_narrow(
       if allows(run, capacity, width) { run.tracker.no_wider_than(width) }
     }
 
+    invariant every width: Int {
+      every gap: Duration {
+        if allows(run, capacity, width) and run.longest_gap <= gap and gap.micros() <= width {
+          run.tracker.waits_no_wider_than(width + gap.micros())
+        }
+      }
+    }
+
     run.record(reading)
   }
 
   prove allows(run, capacity, widest(run, capacity))
   prove run.tracker.no_wider_than(widest(run, capacity))
+  prove run.tracker.waits_no_wider_than(widest(run, capacity) + run.longest_gap.micros())
   run
 }
 

@@ -30,6 +30,12 @@ pub fn Curve.push(edit self, point: Checkpoint) {
     }
   }
 
+  claim every width: Int {
+    if (old self).no_wider_than(width) and (point.at - (old self).newest().at).micros() <= width {
+      @no_wider_than(width)
+    }
+  }
+
   @points.push(point)
 }
 
@@ -42,6 +48,10 @@ pub fn Curve.forget(edit self, departures: Int) {
   claim @points[0] == old @points[0] or @points[0].arrivals <= departures
   claim every item: Int {
     if departures < item <= @newest().arrivals { @arrival_of(item) == (old self).arrival_of(item) }
+  }
+
+  claim every width: Int {
+    if (old self).no_wider_than(width) { @no_wider_than(width) }
   }
 
   passed = @points.partition_point(point => point.arrivals <= departures)

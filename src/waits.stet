@@ -30,6 +30,10 @@ pub fn between(previous: Reading, now: Reading, curve: Curve) -> Waits {
     }
   }
 
+  claim every width: Int {
+    if is_narrow_step(previous, now, curve, width) { result.no_wider_than(width) }
+  }
+
   var total = no_waits(), done = previous.departures
   while done < now.departures {
     invariant previous.departures <= done <= now.departures
@@ -39,6 +43,10 @@ pub fn between(previous: Reading, now: Reading, curve: Curve) -> Waits {
       if is_true_step(previous, now, curve, truth) {
         total.covers(total_wait(truth, previous.departures, done))
       }
+    }
+
+    invariant every width: Int {
+      if is_narrow_step(previous, now, curve, width) { total.no_wider_than(width) }
     }
 
     decreases now.departures - done
@@ -65,6 +73,12 @@ pub fn between(previous: Reading, now: Reading, curve: Curve) -> Waits {
       }
     }
 
+    prove every width: Int {
+      if is_narrow_step(previous, now, curve, width) { batch.no_wider_than(width) }
+    } by {
+      prove if wait.at_most is some(most) { most.micros() - wait.at_least.micros() <= width }
+    }
+
     total = total.plus(batch)
     done += count
   }
@@ -75,6 +89,11 @@ pub fn between(previous: Reading, now: Reading, curve: Curve) -> Waits {
 fn repeated(count: Int, wait: Bounds) -> Waits {
   proved require count >= 0 and wait.at_least >= 0s
   proved require if wait.at_most is some(most) { most >= 0s }
+  claim every width: Int {
+    if wait.at_most is some(most) and most.micros() - wait.at_least.micros() <= width {
+      result.no_wider_than(width)
+    }
+  }
 
   Waits {
     count,
@@ -85,6 +104,9 @@ fn repeated(count: Int, wait: Bounds) -> Waits {
 
 pub fn Waits.plus(self, other: Waits) -> Waits {
   proved require @count + other.count <= Int.max_value()
+  claim every width: Int {
+    if @no_wider_than(width) and other.no_wider_than(width) { result.no_wider_than(width) }
+  }
 
   Waits {
     count: @count + other.count,
@@ -95,6 +117,12 @@ pub fn Waits.plus(self, other: Waits) -> Waits {
 
 // Returns bounds on the mean wait, or none if there are no items. Each end is rounded outward.
 pub fn Waits.mean(self) -> Bounds? {
+  claim every width: Int {
+    if @no_wider_than(width) and result is some(mean) and mean.at_most is some(most) {
+      most.micros() - mean.at_least.micros() <= width + 1
+    }
+  }
+
   if @count == 0 { return none }
   Bounds {
     at_least: Int(@at_least / @count) * 1us,
@@ -107,6 +135,17 @@ pub spec fn Waits.covers(self, total: Int) -> Bool {
 }
 
 pub spec fn Waits.is_unbounded(self) -> Bool { @at_most is none }
+
+// Whether the items' ranges are at most `width` microseconds wide on average.
+pub spec fn Waits.no_wider_than(self, width: Int) -> Bool {
+  if @at_most is some(most) { most - @at_least <= @count * width }
+}
+
+// Whether `width` covers both the doubt about when an item left, and about when it came.
+spec fn is_narrow_step(previous: Reading, now: Reading, curve: Curve, width: Int) -> Bool {
+  gap = now.at.micros() - previous.at.micros()
+  gap <= width and curve.no_wider_than(width - gap)
+}
 
 spec fn is_true_step(previous: Reading, now: Reading, curve: Curve, truth: Truth) -> Bool {
   is_causal(truth)

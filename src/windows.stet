@@ -43,6 +43,10 @@ pub fn Window.advance(edit self, reading: Reading, waits: Waits) {
     }
   }
 
+  claim every width: Int {
+    if (old self).no_wider_than(width) and waits.no_wider_than(width) { @no_wider_than(width) }
+  }
+
   for edit mark in @marks { mark.waits_since = mark.waits_since.plus(waits) }
 
   since_last_mark = reading.at - @marks[@marks.size - 1].reading.at
@@ -64,6 +68,10 @@ pub spec fn Window.keeps_up(self, now: Moment, gap: Duration) -> Bool {
     and every index in 1..@marks.size {
       (time_between(@marks, index - 1, index) - gap.micros()) * 8 < @length.micros()
     }
+}
+
+pub spec fn Window.no_wider_than(self, width: Int) -> Bool {
+  every mark in @marks { mark.waits_since.no_wider_than(width) }
 }
 
 // Whether each mark is at least an eighth of a window after the one before.

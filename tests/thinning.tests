@@ -30,6 +30,9 @@ test "thinning only widens a range by its share of the age" (seed: Int, capacity
         and bounds.at_most is some(most)
         and most - bounds.at_least <= widest
     }
+
+    wait = tracker.typical_wait() else continue
+    expect wait.at_most is some(most) and most - wait.at_least <= widest + longest_gap + 1us
   }
 }
 
