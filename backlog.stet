@@ -7,7 +7,7 @@ must not panic
 
 import ./src/bounds
 import ./src/curve { Checkpoint, Curve }
-import ./src/forecasts { outpaced }
+import ./src/forecasts { clears_at, outpaced }
 import ./src/readings { backlog_at, in_order, is_possible }
 import ./src/truth { Truth, is_causal, is_true_count, is_true_reading, total_wait }
 import ./src/waits
@@ -199,6 +199,7 @@ pub fn Tracker.typical_wait(self) -> Bounds? {
 // previous reading.
 pub fn Tracker.forecast(self) -> Forecast {
   claim (result is :empty) == (@backlog() == 0)
+  claim (result is :too_early) == (@backlog() > 0 and @previous is none)
   claim (result is :not_draining)
     == (@backlog() > 0 and @previous is some(previous) and not outpaced(previous, @latest))
 
@@ -207,6 +208,14 @@ pub fn Tracker.forecast(self) -> Forecast {
       and @previous is some(previous)
       and outpaced(previous, @latest)
       and outpaced(@window_start(), @latest))
+
+  // One end is the time at each pace.
+  claim if result is :clears_in(clearing) and @previous is some(previous) {
+    start = @window_start()
+    (clears_at(start, @latest, clearing.soonest) and clears_at(previous, @latest, clearing.latest))
+      or (clears_at(previous, @latest, clearing.soonest)
+        and clears_at(start, @latest, clearing.latest))
+  }
 
   // Work that's still waiting is never said to be done.
   claim if result is :clears_in(clearing) { 0s < clearing.soonest <= clearing.latest }

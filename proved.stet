@@ -1,6 +1,7 @@
-// Laws about a whole run of readings. This file is only here for its proofs, and the package's
-// users can't import it.
+// Laws about the package, most of them about a whole run of readings. This file is only here for
+// its proofs, and the package's users can't import it.
 import ./backlog { Bounds, Capacity, Reading, Refusal, Tracker, WindowLength }
+import ./src/forecasts { is_too_slow }
 import ./src/truth { Truth, is_causal, is_true_count, is_true_reading, total_wait }
 
 // Whatever the options, and whenever the items really arrived, true readings give true ages.
@@ -173,6 +174,14 @@ pub fn ranges_are_narrow(
   prove run.tracker.no_wider_than(widest(run, capacity))
   prove run.tracker.waits_no_wider_than(widest(run, capacity) + run.longest_gap.micros())
   run
+}
+
+// A time is only held back from a draining queue if one of the two is too long for a Duration.
+// As a claim on `Tracker.forecast`, this makes `stet check` warn about the demo's call of it.
+pub proof fn barely_draining_is_too_slow(tracker: Tracker) {
+  claim if tracker.forecast() is :barely_draining and tracker.previous is some(previous) {
+    is_too_slow(tracker.window_start(), tracker.latest) or is_too_slow(previous, tracker.latest)
+  }
 }
 
 spec fn widest(run: Run, capacity: Capacity) -> Int {

@@ -48,18 +48,34 @@ pub fn forecast(start: Reading, previous: Reading, now: Reading) -> Forecast {
 // too long for a Duration.
 fn time_to_clear(earlier: Reading, now: Reading) -> Duration? {
   proved require is_possible(earlier) and is_possible(now) and outpaced(earlier, now)
-
-  // At that pace the backlog is gone after this time, and not a microsecond sooner.
-  spec net = (now.departures - earlier.departures) - (now.arrivals - earlier.arrivals)
-  spec needed = (now.arrivals - now.departures) * (now.at.micros() - earlier.at.micros())
-  claim if result is some(time) { (time.micros() - 1) * net < needed <= time.micros() * net }
+  proved require earlier.at < now.at
+  claim (result is none) == is_too_slow(earlier, now)
+  claim if result is some(time) { clears_at(earlier, now, time) }
 
   drained = backlog_at(earlier) - backlog_at(now)
   micros = try (now.at - earlier.at).micros().mul_div(backlog_at(now), drained, :ceiling)
+  prove is_gone_after(earlier, now, micros) and not is_gone_after(earlier, now, micros - 1)
+  prove if micros > 1 << 60 { (1 << 60) * drained <= (micros - 1) * drained }
   Duration.checked_from_micros(micros)
 }
 
 // Whether more items left than arrived between two readings.
 pub spec fn outpaced(earlier: Reading, later: Reading) -> Bool {
   later.departures - earlier.departures > later.arrivals - earlier.arrivals
+}
+
+// Whether, at its pace since `earlier`, the backlog is gone after `time`, and not a microsecond
+// sooner.
+pub spec fn clears_at(earlier: Reading, now: Reading, time: Duration) -> Bool {
+  is_gone_after(earlier, now, time.micros()) and not is_gone_after(earlier, now, time.micros() - 1)
+}
+
+// Whether, at that pace, the backlog outlasts the longest Duration.
+pub spec fn is_too_slow(earlier: Reading, now: Reading) -> Bool {
+  not is_gone_after(earlier, now, 1 << 60)
+}
+
+spec fn is_gone_after(earlier: Reading, now: Reading, micros: Int) -> Bool {
+  net = (now.departures - earlier.departures) - (now.arrivals - earlier.arrivals)
+  (now.arrivals - now.departures) * (now.at.micros() - earlier.at.micros()) <= micros * net
 }

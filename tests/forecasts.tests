@@ -64,6 +64,22 @@ test "a drain that has slowed to almost nothing gives no time" {
   expect forecast_after(history) == :barely_draining
 }
 
+test "a drain that's fast now, but has been almost nothing over the window, gives no time" {
+  size = 4_000_000_000_000
+  history = [reading(0, size + 1, 0), reading(1, 2 * size, 0), reading(2, 2 * size, size)]
+  expect forecast_after(history) == :barely_draining
+}
+
+test "the longest time that a Duration holds is given, and the next isn't" {
+  longest = 1 << 60
+  (waiting, expected) = each(
+    (longest, clears_in(longest * 1us, longest * 1us)),
+    (longest + 1, Forecast.barely_draining),
+  )
+  later = Reading { at: Moment.epoch() + 1us, arrivals: waiting + 1, departures: 1 }
+  expect forecast_after([reading(0, waiting + 1, 0), later]) == expected
+}
+
 test "a forecast prints in words" {
   forecasts: List<Forecast> = [:empty, :too_early, :not_draining, :just_turned, :barely_draining]
   expect forecasts.map(each => "{each}").join(", ")
@@ -71,7 +87,12 @@ test "a forecast prints in words" {
   expect "{clears_in(1s, 2s)}" == "clears in 1s to 2s"
 }
 
-test "a time is offered just when the real queue has shrunk" (seed: Int, window: u8) {
+// How long `size` items will last, if there were `size_then` a time `ago`.
+fn time_left(size: Int, size_then: Int, ago: Duration) -> Duration {
+  (size * ago.micros()).ceil_div(size_then - size) * 1us
+}
+
+test "times are offered just when the real queue has shrunk, at its paces" (seed: Int, window: u8) {
   var queue = Queue {}, tracker = Tracker.new(queue.reading(), window: (Int(window) + 1) * 250ms)
   var history: List<(Reading, Int)> = [(queue.reading(), 0)]
   for step in long_run(seed) {
@@ -79,10 +100,15 @@ test "a time is offered just when the real queue has shrunk" (seed: Int, window:
     if step is not :read { continue }
     tracker.record(queue.reading())
     history.push((queue.reading(), queue.size()))
-    (_, size_at_start) = history.first_where(each => each.0 == tracker.window_start())
+    (start, size_at_start) = history.first_where(each => each.0 == tracker.window_start())
       else panic("the window starts at a reading that was never made")
-    (_, size_before) = history.last_where(each => each.0.at < queue.now) else continue
+    (before, size_before) = history.last_where(each => each.0.at < queue.now) else continue
     has_shrunk = 0 < queue.size() < min(size_before, size_at_start)
     expect (tracker.forecast() is :clears_in(_)) == has_shrunk
+    if not has_shrunk { continue }
+    by_window = time_left(queue.size(), size_at_start, queue.now - start.at)
+    by_last_step = time_left(queue.size(), size_before, queue.now - before.at)
+    expect tracker.forecast()
+      == clears_in(min(by_window, by_last_step), max(by_window, by_last_step))
   }
 }
