@@ -42,7 +42,9 @@ Every answer is as of the latest reading, which is `tracker.latest`.
 
 **Bounds** have an `at_least` and an `at_most`. There's no `at_most` if the answer depends on an item that was already waiting at the first reading. If you know a time when nothing had arrived yet, make that the first reading, with totals of 0.
 
-**The forecast** gives the time that's left at two paces: over the window, and since the previous reading. It isn't a bound, since the pace can change. In place of a time it may be `:empty`, `:too_early` (no time has passed), `:not_draining` (the backlog hasn't fallen since the previous reading), `:just_turned` (it has, but not yet over the window) or `:barely_draining` (over 36,000 years). If your consumer works in batches, take readings less often than it finishes one, or the forecast will come and go.
+**The forecast** gives the time that's left at two paces: over the window, and since the previous reading. It isn't a bound, since the pace can change. In place of a time it may be `:empty`, `:too_early` (no time has passed), `:not_draining` (the backlog hasn't fallen since the previous reading), `:just_turned` (it has, but not yet over the window) or `:barely_draining` (over 36,000 years).
+
+**Batches.** If your consumer works in batches, a reading only gives a time if the batches since the previous one outweigh the arrivals. So the forecast can come and go even when readings are rarer than batches. With 100 arrivals a second, a batch of 3,600 every 30s and a reading every 45s, every other gap holds 4,500 arrivals and only one batch. If arrivals and batches are regular, it stays steady once readings are far enough apart for the backlog to fall by a whole batch, on average, between them. In that example it falls by 20 a second, so take them at least 3 minutes apart. Rarer readings also widen the bounds, so you may want a second tracker just for the forecast.
 
 **Thinning.** A full tracker drops a checkpoint that says nothing new, or else the one whose neighbors are closest in time. It never drops the two around the oldest item. An age's range is no wider than the longest gap between readings, or than 2 / (capacity − 2) of the greatest age that any item has reached, whichever is more. By default that's under 1%. A reading takes time in proportion to the capacity, and a month of them at one a second takes about a second in all.
 

@@ -1,0 +1,54 @@
+// What README.md says about the forecast for a consumer that works in batches.
+import backlog { Forecast, Tracker }
+import ./helpers { reading }
+
+type Positive = Int where 1 <= it <= 200
+
+// Items arrive at `rate` a second, and `batch` of them leave every `period` seconds.
+data Consumer { rate: Int, batch: Int, period: Int }
+
+// Returns the forecast at each reading, given the seconds between them.
+fn forecasts(consumer: Consumer, gaps: [Int], window: Duration = 5m) -> List<Forecast> {
+  // The backlog is just large enough to outlast the run.
+  surplus = consumer.batch - consumer.rate * consumer.period
+  waiting = gaps.sum() / consumer.period * surplus + 1
+  var tracker = Tracker.new(reading(0, waiting, 0), window: window)
+  var second = 0, results = List<Forecast>()
+  for gap in gaps {
+    second += gap
+    departures = second / consumer.period * consumer.batch
+    tracker.record(reading(second, waiting + second * consumer.rate, departures))
+    results.push(tracker.forecast())
+  }
+
+  results
+}
+
+const example = Consumer { rate: 100, batch: 3600, period: 30 }
+
+test "readings that are only a little rarer than batches give a forecast that comes and goes" {
+  for index, forecast in forecasts(example, List.filled(40, 45)) {
+    expect if index % 2 == 0 { forecast is :not_draining } else { forecast is :clears_in(_) }
+  }
+}
+
+test "readings every three minutes keep that forecast steady" {
+  expect forecasts(example, List.filled(40, each(180..240))).all(each => each is :clears_in(_))
+}
+
+test "a forecast is steady if the backlog falls by a batch, on average, between readings" (
+  rate: u8,
+  period: Positive,
+  surplus: Positive,
+  delays: List<u8>,
+  window: Positive,
+) {
+  consumer = Consumer { rate, batch: Int(rate) * period + surplus, period }
+  shortest_gap = (consumer.batch * period).ceil_div(surplus)
+  gaps = delays.map(delay => shortest_gap + delay)
+  for forecast in forecasts(consumer, gaps, window * 10s) {
+    // In a run of centuries, one slow step can put the end further off than a Duration holds.
+    expect forecast is :clears_in(_)
+      or (forecast is :barely_draining and gaps.sum() > 1_000_000_000)
+  }
+}
