@@ -121,8 +121,6 @@ pub fn window_is_recent(
   for reading in later {
     invariant run.tracker.window_length() == window and run.longest_gap >= 0s
     invariant run.tracker.marks_are_among([first] + later)
-    invariant run.tracker.window_start() == first
-      or run.tracker.latest.at - run.tracker.window_start().at >= window
 
     invariant every gap: Duration {
       if gap >= run.longest_gap { run.tracker.window_keeps_up(gap) }

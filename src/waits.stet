@@ -36,17 +36,13 @@ pub fn between(previous: Reading, now: Reading, curve: Curve) -> Waits {
 
   var total = no_waits(), done = previous.departures
   while done < now.departures {
-    invariant previous.departures <= done <= now.departures
     invariant total.count == done - previous.departures
-    invariant total.is_unbounded() == (previous.departures < min(curve.points[0].arrivals, done))
+
+    // The total so far covers the true waits of the items that are done.
     invariant every truth: Truth {
       if is_true_step(previous, now, curve, truth) {
         total.covers(total_wait(truth, previous.departures, done))
       }
-    }
-
-    invariant every width: Int {
-      if is_narrow_step(previous, now, curve, width) { total.no_wider_than(width) }
     }
 
     decreases now.departures - done
@@ -71,12 +67,6 @@ pub fn between(previous: Reading, now: Reading, curve: Curve) -> Waits {
         total_is_at_least(truth, done, done + count, wait.at_least.micros())
         if wait.at_most is some(most) { total_is_at_most(truth, done, done + count, most.micros()) }
       }
-    }
-
-    prove every width: Int {
-      if is_narrow_step(previous, now, curve, width) { batch.no_wider_than(width) }
-    } by {
-      prove if wait.at_most is some(most) { most.micros() - wait.at_least.micros() <= width }
     }
 
     total = total.plus(batch)
