@@ -51,8 +51,12 @@ pub fn Tracker.new(first: Reading, capacity: Capacity = 256, window: WindowLengt
   claim succeeds == is_possible(first)
   claim if succeeds { result.latest == first and result.capacity == capacity }
   claim if succeeds { result.previous is none and result.window_start() == first }
+  claim if succeeds { result.window_length() == window }
+  claim if succeeds { result.began_with(first.arrivals) }
   claim if succeeds {
-    result.window_length() == window and result.began_with(first.arrivals)
+    every place in 0..result.backlog() {
+      result.age_at(place) == Bounds { at_least: 0s, at_most: none }
+    }
   }
 
   claim every arrived: [Moment] {
@@ -100,6 +104,7 @@ pub fn Tracker.record(edit self, reading: Reading) fails Refusal {
 
   claim @capacity == old @capacity and @window_length() == (old self).window_length()
 
+  // No answer loses its upper bound.
   claim every arrivals: Int {
     if (old self).began_with(arrivals) { @began_with(arrivals) }
   }
@@ -111,6 +116,7 @@ pub fn Tracker.record(edit self, reading: Reading) fails Refusal {
     every place in 0..@backlog() { @keeps_bounds(old self, place) }
   }
 
+  // A range is only as wide as a gap between readings, or as its share of the oldest item's age.
   claim every width: Int {
     if succeeds
         and (old self).no_wider_than(width)
@@ -122,6 +128,7 @@ pub fn Tracker.record(edit self, reading: Reading) fails Refusal {
     }
   }
 
+  // A wait's range is wider than an age's by the gap in which the item left.
   claim every width: Int {
     every gap: Duration {
       if (old self).no_wider_than(width)
@@ -136,6 +143,7 @@ pub fn Tracker.record(edit self, reading: Reading) fails Refusal {
   // Thinning costs the oldest item nothing, even if it has only now become the oldest.
   claim if succeeds and @backlog() > 0 { @keeps_bounds(old self, 0) }
 
+  // All that the tracker remembers stays true.
   claim every arrived: [Moment] {
     if (old self).agrees_with(arrived) and is_true_count(reading.at, reading.arrivals, arrived) {
       @agrees_with(arrived)
@@ -169,7 +177,11 @@ pub fn Tracker.backlog(self) -> Int {
 }
 
 // Returns bounds on how long the oldest item has waited, or none if the queue is empty.
-pub fn Tracker.oldest_age(self) -> Bounds? { @age_at(0) }
+pub fn Tracker.oldest_age(self) -> Bounds? {
+  claim result == @age_at(0)
+
+  @age_at(0)
+}
 
 // Returns bounds on the age of the item that has `place` others ahead of it, or none if there's no
 // such item. The median age is at `backlog() / 2`.
