@@ -46,18 +46,27 @@ Every answer is as of the latest reading, which is `tracker.latest`.
 
 **Batches.** If your consumer works in batches, a reading only gives a time if the batches since the previous one outweigh the arrivals. So the forecast can come and go even when readings are rarer than batches. With 100 arrivals a second, a batch of 3,600 every 30s and a reading every 45s, every other gap holds 4,500 arrivals and only one batch. If arrivals and batches are regular, it stays steady once readings are far enough apart for the backlog to fall by a whole batch, on average, between them. In that example it falls by 20 a second, so take them at least 3 minutes apart. Rarer readings also widen the bounds, so you may want a second tracker just for the forecast.
 
-**Thinning.** A full tracker drops a checkpoint that says nothing new, or else the one whose neighbors are closest in time. It never drops the two around the oldest item. An age's range is no wider than the longest gap between readings, or than 2 / (capacity − 2) of the greatest age that any item has reached, whichever is more. By default that's under 1%. A reading takes time in proportion to the capacity, and a month of them at one a second takes about a second in all.
+**Thinning.** A tracker that would go over its capacity drops one checkpoint. It never drops the two oldest, which hold the bounds of the oldest item, or the newest. Of the rest, it drops one that says nothing new, or else the one whose neighbors are closest in time. An age's range is no wider than the longest gap between readings, or than 2 / (capacity − 2) of the greatest age that any item has reached, whichever is more. By default that share is under 1%. The typical wait's range may be wider by one more gap, and a microsecond. A reading takes time in proportion to the capacity, and a month of them at one a second takes about a second in all.
 
 **Your part.** The bounds are only as true as the readings. Take both totals and the time together, from a clock that doesn't jump. Count both totals from a moment when the queue was empty, as a log's offsets do, and count an item that's discarded as a departure. If the counters are reset, start a new tracker.
 
 ## What's proved
-- The backlog is exactly arrivals minus departures, and is never negative. A reading is refused just when the table above says, and then changes nothing.
-- For any run of true readings and any capacity, the true age of the oldest item, and of every other, lies within its bounds. So does the true mean wait of the items that have left since `window_start()`. Both laws are in proved.stet.
-- A clearing time is offered only if more items left than arrived, both since the previous reading and since `window_start()`, which is always a real reading. If they did and items are waiting, the forecast is a time or `:barely_draining`.
-- A tracker never holds more checkpoints than its capacity after a call, and none of its calls panics, given a capacity and a window that are in range.
+These hold for any capacity and window that are in range. The laws about a whole run of readings are in proved.stet.
+- **Readings.** The backlog is exactly arrivals minus departures, and is never negative. A reading is refused just when the table above says, and then changes nothing.
+- **The bounds are true.** For any run of true readings, the true age of the oldest item, and of every other, lies within its bounds. So does the true mean wait of the items that have left since `window_start()`. That your readings are true is assumed.
+- **The bounds are narrow.** Ages and the typical wait keep to the widths under "Thinning". An `at_most` is missing just when the answer depends on an item that was waiting at the first reading.
+- **Thinning only happens when it has to.** Until then, each item's bounds are those of the two readings that it arrived between. A reading never widens the range of the item that's oldest after it, though that range may have been widened while the item was further back.
+- **The window moves on.** It starts at the first reading, or at a later one that's at least `window` old. It never reaches back further than `window`, an eighth of that, and the longest gap between readings.
+- **The forecast.** A clearing time is offered only if more items left than arrived, both since the previous reading and since `window_start()`. If they did and items are waiting, `soonest` and `latest` are the times at those two paces, rounded up to a microsecond, or else it's `:barely_draining` because one of them is too long for a Duration. The other answers are given just when "The forecast" says.
+- **What's kept is bounded.** After any call, a tracker holds at most `capacity` checkpoints, and at most nine readings with their sums for the window. The proof counts those, and not bytes.
+- **No call panics,** and `record` always ends.
 
 ## What's only tested
-- How narrow the bounds are: that they're as tight as the readings allow until a checkpoint is thinned, that `at_most` is only missing when it has to be, and all of "Thinning" above. Most of this is checked against a simulated queue that remembers every item.
-- That the window starts about one `window` ago, and takes a fixed amount of memory.
-- That `soonest` and `latest` are the times at those two paces, and when it's `:barely_draining` instead. The arithmetic for one pace is proved.
-- Which `Refusal` is given, and how answers print.
+- The defaults of 256 checkpoints and 5 minutes.
+- Which checkpoint is thinned. That it has the lowest cost of those that may go is proved, but that the cost follows the rule under "Thinning" is only tested.
+- That until a checkpoint is thinned, the typical wait's bounds are exactly the means of each item's. This is checked against a simulated queue that remembers every item, as are the ages and the forecast.
+- The advice on readings under "Batches".
+- Which `Refusal` is given, `Bounds.contains`, and how answers print.
+- That the example above prints what it says, and that `stet add` warns of no loop or panic (test/new_user.sh).
+
+Speed is only measured by hand, with test/long_run.stet. No rule is left to a check at run time, except that a capacity under 3, or a window that isn't positive, panics in the caller.
