@@ -52,3 +52,14 @@ test "a forecast is steady if the backlog falls by a batch, on average, between 
       or (forecast is :barely_draining and gaps.sum() > 1_000_000_000)
   }
 }
+
+test "a consumer that falls further behind with every batch gets no clearing time" {
+  // Each 30s brings 3,000 items and takes away 2,900. Until the window holds the dip after one
+  // batch, the next can't be told from a real drain, so the first two minutes aren't judged.
+  gap = each(1, 7, 10, 15, 45)
+  var tracker = Tracker.new(reading(0, 50_000, 0))
+  for second in gap..=3600 by gap {
+    tracker.record(reading(second, 50_000 + second * 100, second / 30 * 2900))
+    if second > 120 { expect tracker.forecast() is :not_draining | :just_turned }
+  }
+}
