@@ -1,7 +1,7 @@
 // Laws about the package, most of them about a whole run of readings. This file is only here for
 // its proofs, and the package's users can't import it.
 import ./backlog { Bounds, Capacity, Reading, Refusal, Tracker, WindowLength }
-import ./src/forecasts { is_too_slow }
+import ./src/forecasts { is_too_slow, outpaced }
 import ./src/truth { Truth, is_causal, is_true_count, is_true_reading, total_wait }
 
 // Whatever the options, and whenever the items really arrived, true readings give true ages.
@@ -172,6 +172,34 @@ pub fn ranges_are_narrow(
   prove run.tracker.no_wider_than(widest(run, capacity))
   prove run.tracker.waits_no_wider_than(widest(run, capacity) + run.longest_gap.micros())
   run
+}
+
+// A tracker, and the readings that it accepted before the latest one's time. Of those that share a
+// time, the last stands for them all.
+pub data History { tracker: Tracker, earlier: List<Reading> = [] }
+
+// A queue is never said to be clearing if it was as short, or shorter, at any reading in the
+// window.
+pub fn clearing_needs_progress(
+  first: Reading,
+  later: [Reading],
+  capacity: Capacity,
+  window: WindowLength,
+) -> History fails Refusal {
+  claim if succeeds and result.tracker.forecast() is :clears_in(_) {
+    every each in result.earlier {
+      if each.at >= result.tracker.window_start().at { outpaced(each, result.tracker.latest) }
+    }
+  }
+
+  var tracker = Tracker.new(first, capacity, window), earlier = List<Reading>()
+  for reading in later {
+    before = tracker.latest
+    tracker.record(reading) catch _ { continue }
+    if reading.at > before.at { earlier.push(before) }
+  }
+
+  History { tracker, earlier }
 }
 
 // A time is only held back from a draining queue if one of the two is too long for a Duration.

@@ -54,12 +54,27 @@ test "a forecast is steady if the backlog falls by a batch, on average, between 
 }
 
 test "a consumer that falls further behind with every batch gets no clearing time" {
-  // Each 30s brings 3,000 items and takes away 2,900. Until the window holds the dip after one
-  // batch, the next can't be told from a real drain, so the first two minutes aren't judged.
+  // Each 30s brings 3,000 items and takes away 2,900.
   gap = each(1, 7, 10, 15, 45)
   var tracker = Tracker.new(reading(0, 50_000, 0))
   for second in gap..=3600 by gap {
     tracker.record(reading(second, 50_000 + second * 100, second / 30 * 2900))
-    if second > 120 { expect tracker.forecast() is :not_draining | :just_turned }
+    expect tracker.forecast() is :not_draining | :just_turned
+  }
+}
+
+test "a consumer that isn't catching up gets no time, if the window spans its batches" (
+  rate: Positive,
+  readings_per_batch: Positive,
+  gap: Positive,
+  shortfall: u8,
+  slack: u8,
+) {
+  period = readings_per_batch * gap
+  batch = max(rate * period - shortfall, 0)
+  var tracker = Tracker.new(reading(0, 1, 0), window: (period + slack) * 1s)
+  for second in gap..=5 * period by gap {
+    tracker.record(reading(second, 1 + second * rate, second / period * batch))
+    expect tracker.forecast() is :not_draining | :just_turned
   }
 }

@@ -92,7 +92,7 @@ fn time_left(size: Int, size_then: Int, ago: Duration) -> Duration {
   (size * ago.micros()).ceil_div(size_then - size) * 1us
 }
 
-test "times are offered just when the real queue has shrunk, at its paces" (seed: Int, window: u8) {
+test "times are offered just when the queue is at a new low, at its paces" (seed: Int, window: u8) {
   var queue = Queue {}, tracker = Tracker.new(queue.reading(), window: (Int(window) + 1) * 250ms)
   var history: List<(Reading, Int)> = [(queue.reading(), 0)]
   for step in long_run(seed) {
@@ -103,7 +103,11 @@ test "times are offered just when the real queue has shrunk, at its paces" (seed
     (start, size_at_start) = history.first_where(each => each.0 == tracker.window_start())
       else panic("the window starts at a reading that was never made")
     (before, size_before) = history.last_where(each => each.0.at < queue.now) else continue
-    has_shrunk = 0 < queue.size() < min(size_before, size_at_start)
+    has_shrunk = 0 < queue.size() < size_at_start and every index in 1..history.size {
+      (earlier, size_then) = history[index - 1]
+      if start.at <= earlier.at < history[index].0.at { queue.size() < size_then }
+    }
+
     expect (tracker.forecast() is :clears_in(_)) == has_shrunk
     if not has_shrunk { continue }
     by_window = time_left(queue.size(), size_at_start, queue.now - start.at)
