@@ -42,7 +42,7 @@ Every answer is as of the latest reading, which is `tracker.latest`.
 
 **Bounds** have an `at_least` and an `at_most`. There's no `at_most` if the answer depends on an item that was already waiting at the first reading. If you know a time when nothing had arrived yet, make that the first reading, with totals of 0.
 
-**The forecast** gives the time that's left at two paces: over the window, and since the previous reading. It isn't a bound, since the pace can change. In place of a time it may be `:empty`, `:too_early` (no time has passed), `:not_draining` (the backlog hasn't fallen since the previous reading), `:just_turned` (it has, but not yet over the window) or `:barely_draining` (over 36,000 years).
+**The forecast** gives the time that's left at two paces: over the window, and since the previous reading. It isn't a bound, since the pace can change. A time is only given while the backlog is lower than at every earlier reading in the window. In place of one it may be `:empty`, `:too_early` (no time has passed), `:not_draining` (the backlog hasn't fallen since the previous reading), `:just_turned` (it has, but it was this low or lower earlier in the window) or `:barely_draining` (over 36,000 years).
 
 **Batches.** If your consumer works in batches, a reading only gives a time if the batches since the previous one outweigh the arrivals. So the forecast can come and go even when readings are rarer than batches. With 100 arrivals a second, a batch of 3,600 every 30s and a reading every 45s, every other gap holds 4,500 arrivals and only one batch. If arrivals and batches are regular, it stays steady once readings are far enough apart for the backlog to fall by a whole batch, on average, between them. In that example it falls by 20 a second, so take them at least 3 minutes apart. Rarer readings also widen the bounds, so you may want a second tracker just for the forecast.
 
@@ -57,8 +57,8 @@ These hold for any capacity and window that are in range. The laws about a whole
 - **The bounds are narrow.** Ages and the typical wait keep to the widths under "Thinning". An `at_most` is missing just when the answer depends on an item that was waiting at the first reading.
 - **Thinning only happens when it has to.** Until then, each item's bounds are those of the two readings that it arrived between. A reading never widens the range of the item that's oldest after it, though that range may have been widened while the item was further back.
 - **The window moves on.** It starts at the first reading, or at a later one that's at least `window` old. It never reaches back further than `window`, an eighth of that, and the longest gap between readings.
-- **The forecast.** A clearing time is offered only if more items left than arrived, both since the previous reading and since `window_start()`. If they did and items are waiting, `soonest` and `latest` are the times at those two paces, rounded up to a microsecond, or else it's `:barely_draining` because one of them is too long for a Duration. The other answers are given just when "The forecast" says.
-- **What's kept is bounded.** After any call, a tracker holds at most `capacity` checkpoints, and at most nine readings with their sums for the window. The proof counts those, and not bytes.
+- **The forecast.** A clearing time is offered only if more items left than arrived since `window_start()`, since the previous reading, and since each reading between them. Of readings that share a time, the last stands for them all. If they did and items are waiting, `soonest` and `latest` are the times at the two paces, rounded up to a microsecond, or else it's `:barely_draining` because one of them is too long for a Duration. The other answers are given just when "The forecast" says.
+- **What's kept is bounded.** After any call, a tracker holds at most `capacity` checkpoints, and at most nine readings with their sums and low points for the window. The proof counts those, and not bytes.
 - **No call panics,** and `record` always ends.
 
 ## What's only tested

@@ -38,6 +38,7 @@ pub type Tracker {
     is_possible(mark.reading)
       and in_order(mark.reading, @latest)
       and mark.waits_since.count == @latest.departures - mark.reading.departures
+      and mark.lowest_backlog <= backlog_at(mark.reading)
   }
 
   claim if @previous is some(previous) {
@@ -104,6 +105,17 @@ pub fn Tracker.record(edit self, reading: Reading) fails Refusal {
 
   claim @capacity == old @capacity and @window_length() == (old self).window_length()
 
+  // The window's low point leaves out no earlier reading, and is a real one's.
+  claim every earlier: [Reading] {
+    if (old self).lows_agree_with(earlier) {
+      if @latest.at > old @latest.at {
+        @lows_agree_with(earlier + [old @latest])
+      } else {
+        @lows_agree_with(earlier)
+      }
+    }
+  }
+
   // No answer loses its upper bound.
   claim every arrivals: Int {
     if (old self).began_with(arrivals) { @began_with(arrivals) }
@@ -158,13 +170,17 @@ pub fn Tracker.record(edit self, reading: Reading) fails Refusal {
 
   readings.check(reading)
   readings.check_order(@latest, reading)
+  if reading.at > @latest.at {
+    @previous = @latest
+    @window.note_backlog(backlog_at(@latest))
+  }
+
   @curve.push(checkpoint_of(reading))
 
   // The waits have to be worked out before the checkpoints of the items that left are forgotten.
   @window.advance(reading, waits.between(@latest, reading, @curve))
   @curve.forget(reading.departures)
   if @curve.points.size > @capacity { @curve.thin() }
-  if reading.at > @latest.at { @previous = @latest }
   @latest = reading
 }
 
@@ -207,8 +223,7 @@ pub fn Tracker.typical_wait(self) -> Bounds? {
   @window.start().waits_since.mean()
 }
 
-// Says when the backlog will clear, if it has been falling both over the window and since the
-// previous reading.
+// Says when the backlog will clear, if it's lower than at every earlier reading in the window.
 pub fn Tracker.forecast(self) -> Forecast {
   claim (result is :empty) == (@backlog() == 0)
   claim (result is :too_early) == (@backlog() > 0 and @previous is none)
@@ -219,7 +234,8 @@ pub fn Tracker.forecast(self) -> Forecast {
     == (@backlog() > 0
       and @previous is some(previous)
       and outpaced(previous, @latest)
-      and outpaced(@window_start(), @latest))
+      and outpaced(@window_start(), @latest)
+      and @backlog() < @window.start().lowest_backlog)
 
   // One end is the time at each pace.
   claim if result is :clears_in(clearing) and @previous is some(previous) {
@@ -234,7 +250,7 @@ pub fn Tracker.forecast(self) -> Forecast {
 
   if @backlog() == 0 { return :empty }
   previous = @previous else return :too_early
-  forecasts.forecast(@window_start(), previous, @latest)
+  forecasts.forecast(@window_start(), previous, @latest, @window.start().lowest_backlog)
 }
 
 // Returns the reading that the window is measured from.
@@ -259,6 +275,12 @@ internal spec fn Tracker.window_keeps_up(self, gap: Duration) -> Bool {
 
 internal spec fn Tracker.marks_are_among(self, history: [Reading]) -> Bool {
   every mark in @window.marks { history.has(mark.reading) }
+}
+
+// Whether each mark has the lowest backlog of its own reading and of the `earlier` ones since.
+internal spec fn Tracker.lows_agree_with(self, earlier: [Reading]) -> Bool {
+  earlier.all(each => each.at < @latest.at)
+    and every mark in @window.marks { mark.is_lowest_of(earlier) }
 }
 
 // Whether the only items with no earliest time of arrival are the first `arrivals` of them.

@@ -192,8 +192,18 @@ pub fn clearing_needs_progress(
     }
   }
 
+  // Nothing else makes it say that the queue has only just turned.
+  claim if succeeds and result.tracker.forecast() is :just_turned {
+    start = result.tracker.window_start()
+    not outpaced(start, result.tracker.latest) or any each in result.earlier {
+      each.at >= start.at and not outpaced(each, result.tracker.latest)
+    }
+  }
+
   var tracker = Tracker.new(first, capacity, window), earlier = List<Reading>()
   for reading in later {
+    invariant tracker.lows_agree_with(earlier)
+
     before = tracker.latest
     tracker.record(reading) catch _ { continue }
     if reading.at > before.at { earlier.push(before) }

@@ -5,7 +5,7 @@ pub type Forecast =
   | empty
   | too_early  // No time has passed since the first reading, so there's no pace to go by.
   | not_draining
-  | just_turned      // It has fallen since the previous reading, but not yet over the whole window.
+  | just_turned      // It has fallen since the previous reading, but not to a new low.
   | barely_draining  // It would take longer than a Duration can hold, which is some 36,000 years.
   | clears_in(Clearing)
 
@@ -26,15 +26,15 @@ pub Forecast is Shown {
   }
 }
 
-// Goes by the pace since `start` and the pace since `previous`. The first alone would promise a
-// clearing time for a consumer that has just stalled, and the second for any dip in a growing
-// backlog.
-pub fn forecast(start: Reading, previous: Reading, now: Reading) -> Forecast {
+// Goes by the pace since `start` and the pace since `previous`. A backlog that grows in a sawtooth
+// often dips below both of those, so it also has to be below the `lowest` that it was in between.
+pub fn forecast(start: Reading, previous: Reading, now: Reading, lowest: Int) -> Forecast {
   proved require is_possible(start) and is_possible(previous) and is_possible(now)
   proved require start.at < now.at and previous.at < now.at and now.departures < now.arrivals
+  proved require lowest <= backlog_at(start)
 
   if backlog_at(now) >= backlog_at(previous) { return :not_draining }
-  if backlog_at(now) >= backlog_at(start) { return :just_turned }
+  if backlog_at(now) >= lowest { return :just_turned }
 
   by_window = time_to_clear(start, now) else return :barely_draining
   by_last_step = time_to_clear(previous, now) else return :barely_draining

@@ -1,6 +1,6 @@
-// Remembers where the queue stood about one window ago, and how long the items that have left since
-// then had waited, without keeping every reading.
-import ./readings { Reading }
+// Remembers where the queue stood about one window ago, how short it has been since, and how long
+// the items that have left since then had waited, without keeping every reading.
+import ./readings { Reading, backlog_at, is_possible }
 import ./waits { Waits, no_waits }
 
 // Marks are at least this fraction of a window apart, which limits how many there are.
@@ -8,27 +8,41 @@ const steps_per_window = 8
 
 pub type WindowLength = Duration where it > 0s
 
-// A reading that the window starts from, or will later.
-pub data Mark { reading: Reading, waits_since: Waits }
+// A reading that the window starts from, or will later. `lowest_backlog` is the lowest of its own
+// and those that have been noted since.
+pub data Mark { reading: Reading, waits_since: Waits, lowest_backlog: Int }
+
+fn Mark.new(reading: Reading) -> Mark {
+  proved require is_possible(reading)
+
+  Mark { reading, waits_since: no_waits(), lowest_backlog: backlog_at(reading) }
+}
 
 pub type Window { pub readonly length: WindowLength, pub readonly marks: List<Mark> }
   claim 1 <= @marks.size <= 9
   claim are_spaced(@marks, @length)
 
 pub fn Window.new(length: WindowLength, first: Reading) -> Window {
-  Window { length, marks: [Mark { reading: first, waits_since: no_waits() }] }
+  proved require is_possible(first)
+
+  Window { length, marks: [Mark.new(first)] }
 }
 
 // Returns the newest mark that's at least a window old, or the first if none is.
 pub fn Window.start(self) -> Mark { @marks[0] }
 
+// Takes the backlog of a reading that a later one is about to replace.
+pub fn Window.note_backlog(edit self, backlog: Int) {
+  for edit mark in @marks { mark.lowest_backlog = min(mark.lowest_backlog, backlog) }
+}
+
 // Takes a new reading, and the waits of the items that have left since the last one.
 pub fn Window.advance(edit self, reading: Reading, waits: Waits) {
   proved require every mark in @marks { mark.waits_since.count + waits.count <= Int.max_value() }
-  proved require every mark in @marks { mark.reading.at <= reading.at }
+  proved require is_possible(reading) and every mark in @marks { mark.reading.at <= reading.at }
   claim every mark in @marks {
-    (mark.reading == reading and mark.waits_since == no_waits()) or any kept in old @marks {
-      mark.reading == kept.reading and mark.waits_since == kept.waits_since.plus(waits)
+    mark == Mark.new(reading) or any kept in old @marks {
+      mark == Mark { ..kept, waits_since: kept.waits_since.plus(waits) }
     }
   }
 
@@ -50,9 +64,7 @@ pub fn Window.advance(edit self, reading: Reading, waits: Waits) {
   for edit mark in @marks { mark.waits_since = mark.waits_since.plus(waits) }
 
   since_last_mark = reading.at - @marks[@marks.size - 1].reading.at
-  if since_last_mark * steps_per_window >= @length {
-    @marks.push(Mark { reading, waits_since: no_waits() })
-  }
+  if since_last_mark * steps_per_window >= @length { @marks.push(Mark.new(reading)) }
 
   while @marks.size > 1 and reading.at - @marks[1].reading.at >= @length { _ = @marks.remove(0) }
 
@@ -72,6 +84,19 @@ pub spec fn Window.keeps_up(self, now: Moment, gap: Duration) -> Bool {
 
 pub spec fn Window.no_wider_than(self, width: Int) -> Bool {
   every mark in @marks { mark.waits_since.no_wider_than(width) }
+}
+
+// Whether `lowest_backlog` is the lowest of the mark's own reading, and of these from its time on.
+pub spec fn Mark.is_lowest_of(self, readings: [Reading]) -> Bool {
+  none_is_lower = every each in readings {
+    if each.at >= @reading.at { @lowest_backlog <= each.arrivals - each.departures }
+  }
+
+  one_is_as_low = any each in readings {
+    each.at >= @reading.at and @lowest_backlog == each.arrivals - each.departures
+  }
+
+  none_is_lower and (one_is_as_low or @lowest_backlog == @reading.arrivals - @reading.departures)
 }
 
 // Whether each mark is at least an eighth of a window after the one before.

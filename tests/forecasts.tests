@@ -45,6 +45,18 @@ test "a dip in a growing backlog gives no forecast until the growth has left the
   expect forecast_after(history, window: 60s) == clears_in(9m, 9m)
 }
 
+test "after a second burst, there's no forecast until a new low, or until the old one has left" {
+  history = [reading(0, 1000, 0), reading(10, 1000, 700), reading(20, 1400, 700)]
+  expect forecast_after(history + [reading(30, 1400, 1100)]) == :just_turned
+  expect forecast_after(history + [reading(30, 1400, 1101)]) is :clears_in(_)
+  expect forecast_after(history + [reading(30, 1400, 1100)], window: 10s) == clears_in(7.5s, 7.5s)
+}
+
+test "of readings that share a time, only the last can be the low point" {
+  history = [reading(0, 100, 0), reading(10, 100, 90), reading(10, 150, 90), reading(20, 150, 100)]
+  expect forecast_after(history) == clears_in(20s, 50s)
+}
+
 test "a repeated reading leaves the forecast as it was" {
   history = [reading(0, 100, 0), reading(10, 100, 50), reading(10, 100, 50)]
   expect forecast_after(history) == clears_in(10s, 10s)
