@@ -13,7 +13,7 @@ fn main() {
   tracker.record(Reading { at: start + 20s, arrivals: 1000, departures: 300 })
   tracker.record(Reading { at: start + 30s, arrivals: 1100, departures: 600 })
 
-  // A glitch in the totals is refused, and the tracker carries on as it was.
+  // Totals that no queue could have are refused, and the tracker carries on as it was.
   tracker.record(Reading { at: start + 40s, arrivals: 1100, departures: 1101 }) catch refusal {
     Console.print("skipped: {refusal}")  // skipped: more items have left than have arrived
   }
@@ -36,7 +36,7 @@ Every answer is as of the latest reading, which is `tracker.latest`.
 | `backlog()` | Arrivals minus departures. |
 | `oldest_age()` | `Bounds` on the oldest item's age, or none if the queue is empty. |
 | `age_at(place)` | The same for the item with `place` others ahead of it. The median age is at `backlog() / 2`. |
-| `typical_wait()` | `Bounds` on the mean time from arrival to departure of the items that left during the window, or none if none did. |
+| `typical_wait()` | `Bounds` on the mean time from arrival to departure of the items that left during the window, or none if none did. It doesn't show a stall, so alert on `oldest_age()`. |
 | `forecast()` | `:clears_in(Clearing { soonest, latest })`, or why there's no such time. |
 | `window_start()`, `checkpoint_count()` | The reading that the window is measured from, and how many checkpoints are kept. |
 
@@ -46,9 +46,11 @@ Every answer is as of the latest reading, which is `tracker.latest`.
 
 **Batches.** If your consumer works in batches, a reading only gives a time if the batches since the previous one outweigh the arrivals. So the forecast can come and go even when readings are rarer than batches. With 100 arrivals a second, a batch of 3,600 every 30s and a reading every 45s, every other gap holds 4,500 arrivals and only one batch. If arrivals and batches are regular, it stays steady once readings are far enough apart for the backlog to fall by a whole batch, on average, between them. In that example it falls by 20 a second, so take them at least 3 minutes apart. Rarer readings also widen the bounds, so you may want a second tracker just for the forecast.
 
-**Thinning.** A tracker that would go over its capacity drops one checkpoint. It never drops the two oldest, which hold the bounds of the oldest item, or the newest. Of the rest, it drops one that says nothing new, or else the one whose neighbors are closest in time. An age's range is no wider than the longest gap between readings, or than 2 / (capacity − 2) of the greatest age that any item has reached, whichever is more. By default that share is under 1%. The typical wait's range may be wider by one more gap, and a microsecond. A reading takes time in proportion to the capacity, and a month of them at one a second takes about a second in all.
+Batches can also give a time for a backlog that's growing, if the window's readings missed the dip after the batch before. That happens when batches are further apart than `window`, when the tracker has only just started, or when readings drift against the batches, as one every 28s does against a batch every 30s. With regular arrivals and batches, you can rule it out once a whole window has passed: make `window` at least the time between batches, and take readings at a gap that divides that time.
 
-**Your part.** The bounds are only as true as the readings. Take both totals and the time together, from a clock that doesn't jump. Count both totals from a moment when the queue was empty, as a log's offsets do, and count an item that's discarded as a departure. If the counters are reset, start a new tracker.
+**Thinning.** A tracker that would go over its capacity drops one checkpoint. It never drops the two oldest, which hold the bounds of the oldest item, or the newest. Of the rest, it drops one that says nothing new, or else the one whose neighbors are closest in time. An age's range is no wider than the longest gap between accepted readings, or than 2 / (capacity − 2) of the greatest age that any item has reached, whichever is more. By default that share is under 1%. The typical wait's range may be wider by one more gap, and a microsecond. A reading takes time in proportion to the capacity, and a month of them at one a second takes a second or two in all.
+
+**Your part.** The bounds are only as true as the readings. Take both totals and the time together, from a clock that doesn't jump. `Clock.now()` can, so call it once for `start`, keep `began = Clock.monotonic()`, and time each reading as `start + (Clock.monotonic() - began)`. Count both totals from a moment when the queue was empty, as a log's offsets do, and count an item that's discarded as a departure. If the counters are reset, start a new tracker. Do the same if readings keep being refused. A time or a total that's wrongly far ahead is accepted, and then true ones are refused until they pass it, and the ages that follow can be false.
 
 ## What's proved
 These hold for any capacity and window that are in range. The laws about a whole run of readings are in proved.stet.

@@ -69,12 +69,36 @@ test "a consumer that isn't catching up gets no time, if the window spans its ba
   gap: Positive,
   shortfall: u8,
   slack: u8,
+  began: u8,
 ) {
   period = readings_per_batch * gap
   batch = max(rate * period - shortfall, 0)
-  var tracker = Tracker.new(reading(0, 1, 0), window: (period + slack) * 1s)
-  for second in gap..=5 * period by gap {
+  first = reading(began, 1 + began * rate, began / period * batch)
+  var tracker = Tracker.new(first, window: (period + slack) * 1s)
+  for second in began + gap..=began + 5 * period by gap {
     tracker.record(reading(second, 1 + second * rate, second / period * batch))
-    expect tracker.forecast() is :not_draining | :just_turned
+
+    // A tracker that starts partway through a batch hasn't seen a dip to compare its first with.
+    if began % period == 0 or second >= began + period {
+      expect tracker.forecast() is :not_draining | :just_turned
+    }
   }
+}
+
+// Whether any reading in an hour gives a time, if 100 items a second arrive and too few leave.
+fn is_ever_clearing(batch: Int, period: Int, gap: Int, window: Duration) -> Bool {
+  var tracker = Tracker.new(reading(0, 1, 0), window: window)
+  for second in gap..=3600 by gap {
+    tracker.record(reading(second, 1 + second * 100, second / period * batch))
+    if tracker.forecast() is :clears_in(_) { return true }
+  }
+
+  false
+}
+
+test "a growing backlog can still get a time if the window misses the dip before" {
+  expect is_ever_clearing(50_000, period: 600, gap: 10, window: 5m)
+  expect not is_ever_clearing(50_000, period: 600, gap: 10, window: 10m)
+  expect is_ever_clearing(2900, period: 30, gap: 28, window: 5m)
+  expect not is_ever_clearing(2900, period: 30, gap: 15, window: 5m)
 }

@@ -45,6 +45,11 @@ test "a dip in a growing backlog gives no forecast until the growth has left the
   expect forecast_after(history, window: 60s) == clears_in(9m, 9m)
 }
 
+test "a level queue that rises and falls by one isn't clearing" {
+  history = List.filled_by(5, second => reading(second, 1 + second, second / 2 * 2))
+  expect forecast_after(history, window: 3s) == :just_turned
+}
+
 test "after a second burst, there's no forecast until a new low, or until the old one has left" {
   history = [reading(0, 1000, 0), reading(10, 1000, 700), reading(20, 1400, 700)]
   expect forecast_after(history + [reading(30, 1400, 1100)]) == :just_turned
