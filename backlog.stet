@@ -34,15 +34,24 @@ pub type Tracker {
   claim @curve.points.size <= @capacity
   claim is_possible(@latest)
   claim @curve.newest() == checkpoint_of(@latest)
+  claim @curve.points[0].arrivals >= 0
+  claim if @curve.points.size > 1 { @curve.points[1].arrivals > @latest.departures }
+  claim @window.is_up_to_date(@latest.at)
   claim every mark in @window.marks {
     is_possible(mark.reading)
       and in_order(mark.reading, @latest)
       and mark.waits_since.count == @latest.departures - mark.reading.departures
-      and mark.lowest_backlog <= backlog_at(mark.reading)
+      and 0 <= mark.lowest_backlog <= backlog_at(mark.reading)
   }
 
   claim if @previous is some(previous) {
-    is_possible(previous) and previous.at < @latest.at and @window.start().reading.at < @latest.at
+    is_possible(previous)
+      and previous.at < @latest.at
+      and in_order(@window.start().reading, previous)
+      and in_order(previous, @latest)
+      and @window.start().lowest_backlog <= backlog_at(previous)
+  } else {
+    @window.start().reading.at == @latest.at
   }
 
 // Starts from a first reading. `capacity` is the most checkpoints to keep, and `window` is how far

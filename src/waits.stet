@@ -13,14 +13,14 @@ const longest_wait = 1 << 60
 // `at_most` if one of those items has no earliest time of arrival.
 pub type Waits { pub readonly count: Int = 0, at_least: i128 = 0, at_most: i128? = 0 }
   claim 0 <= @at_least <= @count * longest_wait
-  claim if @at_most is some(most) { 0 <= most <= @count * longest_wait }
+  claim if @at_most is some(most) { @at_least <= most <= @count * longest_wait }
 
 pub fn no_waits() -> Waits { Waits {} }
 
 // Bounds the waits of the items that left between two readings. The curve has to reach `now`.
 pub fn between(previous: Reading, now: Reading, curve: Curve) -> Waits {
   proved require 0 <= previous.departures <= now.departures <= curve.newest().arrivals
-  proved require curve.newest().at == now.at
+  proved require previous.at <= now.at and curve.newest().at == now.at
   claim result.count == now.departures - previous.departures
   claim result.is_unbounded()
     == (previous.departures < min(curve.points[0].arrivals, now.departures))
@@ -78,7 +78,7 @@ pub fn between(previous: Reading, now: Reading, curve: Curve) -> Waits {
 
 fn repeated(count: Int, wait: Bounds) -> Waits {
   proved require count >= 0 and wait.at_least >= 0s
-  proved require if wait.at_most is some(most) { most >= 0s }
+  proved require if wait.at_most is some(most) { most >= wait.at_least }
   claim every width: Int {
     if wait.at_most is some(most) and most.micros() - wait.at_least.micros() <= width {
       result.no_wider_than(width)

@@ -1,6 +1,6 @@
 // Remembers where the queue stood about one window ago, how short it has been since, and how long
 // the items that have left since then had waited, without keeping every reading.
-import ./readings { Reading, backlog_at, is_possible }
+import ./readings { Reading, backlog_at, in_order, is_possible }
 import ./waits { Waits, no_waits }
 
 // Marks are at least this fraction of a window apart, which limits how many there are.
@@ -21,6 +21,7 @@ fn Mark.new(reading: Reading) -> Mark {
 pub type Window { pub readonly length: WindowLength, pub readonly marks: List<Mark> }
   claim 1 <= @marks.size <= 9
   claim are_spaced(@marks, @length)
+  claim every index in 1..@marks.size { in_order(@marks[index - 1].reading, @marks[index].reading) }
 
 pub fn Window.new(length: WindowLength, first: Reading) -> Window {
   proved require is_possible(first)
@@ -39,14 +40,14 @@ pub fn Window.note_backlog(edit self, backlog: Int) {
 // Takes a new reading, and the waits of the items that have left since the last one.
 pub fn Window.advance(edit self, reading: Reading, waits: Waits) {
   proved require every mark in @marks { mark.waits_since.count + waits.count <= Int.max_value() }
-  proved require is_possible(reading) and every mark in @marks { mark.reading.at <= reading.at }
+  proved require is_possible(reading) and every mark in @marks { in_order(mark.reading, reading) }
   claim every mark in @marks {
     mark == Mark.new(reading) or any kept in old @marks {
       mark == Mark { ..kept, waits_since: kept.waits_since.plus(waits) }
     }
   }
 
-  claim @length == old @length
+  claim @length == old @length and @is_up_to_date(reading.at)
   claim @start().reading == (old self).start().reading
     or reading.at - @start().reading.at >= @length
   claim every before: Moment {
@@ -72,14 +73,18 @@ pub fn Window.advance(edit self, reading: Reading, waits: Waits) {
   proof if @marks.size > 9 { spacing_adds_up(@marks, @length, 1, 9) }
 }
 
-// Whether the window has moved on as it should have by `now`, if no two readings in a row were more
-// than `gap` apart: no mark is missing, and none is left that a newer one could replace.
-pub spec fn Window.keeps_up(self, now: Moment, gap: Duration) -> Bool {
+// Whether no new mark is due by `now`, and none is left that a newer one could replace.
+pub spec fn Window.is_up_to_date(self, now: Moment) -> Bool {
   (now.micros() - @marks[@marks.size - 1].reading.at.micros()) * 8 < @length.micros()
     and if @marks.size > 1 { now - @marks[1].reading.at < @length }
-    and every index in 1..@marks.size {
-      (time_between(@marks, index - 1, index) - gap.micros()) * 8 < @length.micros()
-    }
+}
+
+// Whether the window has moved on as it should have by `now`, and no mark is missing, if no two
+// readings in a row were more than `gap` apart.
+pub spec fn Window.keeps_up(self, now: Moment, gap: Duration) -> Bool {
+  @is_up_to_date(now) and every index in 1..@marks.size {
+    (time_between(@marks, index - 1, index) - gap.micros()) * 8 < @length.micros()
+  }
 }
 
 pub spec fn Window.no_wider_than(self, width: Int) -> Bool {
