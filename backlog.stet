@@ -5,10 +5,12 @@ pub module
 
 must not panic
 
+import bytes { Bytes }
 import ./src/bounds
 import ./src/curve { Checkpoint, Curve }
 import ./src/forecasts { clears_at, outpaced }
 import ./src/readings { backlog_at, in_order, is_possible }
+import ./src/saves
 import ./src/truth { Truth, is_causal, is_true_count, is_true_reading, total_wait }
 import ./src/waits
 import ./src/windows { Window }
@@ -18,6 +20,7 @@ pub type Clearing = forecasts.Clearing
 pub type Forecast = forecasts.Forecast
 pub type Reading = readings.Reading
 pub type Refusal = readings.Refusal
+pub type RestoreError = saves.RestoreError
 pub type WindowLength = windows.WindowLength
 
 // Three is the fewest that can hold one checkpoint on each side of the oldest item, and the newest.
@@ -53,6 +56,12 @@ pub type Tracker {
   } else {
     @window.start().reading.at == @latest.at
   }
+
+// A tracker that's read is tested against the claims on it and on its parts. The names of their
+// fields are part of the format, which README.md gives.
+Tracker is Bytes
+
+data Save is Bytes { name: Text, tracker: Tracker }
 
 // Starts from a first reading. `capacity` is the most checkpoints to keep, and `window` is how far
 // back the typical wait and the forecast look.
@@ -270,6 +279,24 @@ pub fn Tracker.checkpoint_count(self) -> Int {
   claim result == @curve.points.size and 1 <= result <= @capacity
 
   @curve.points.size
+}
+
+// Returns all that the tracker knows, as bytes that `restore` only opens under the same `name`.
+pub fn Tracker.save(self, name: Str) -> List<u8> {
+  claim terminates
+
+  saves.wrap(bytes.encode(Save { name, tracker: self }))
+}
+
+// Returns the tracker that was saved under `name`. To it, the time since then is just a gap between
+// two readings.
+pub fn Tracker.restore(saved: [u8], name: Str) -> Tracker fails RestoreError {
+  claim terminates
+
+  body = saves.unwrap(saved) else fail :unreadable
+  save = bytes.try_decode<Save>(body) else fail :unreadable
+  if save.name != name { fail :wrong_queue(save.name) }
+  save.tracker
 }
 
 fn checkpoint_of(reading: Reading) -> Checkpoint {

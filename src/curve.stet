@@ -15,6 +15,25 @@ pub type Curve { pub readonly points: List<Checkpoint> }
   claim @points.size >= 1
   claim is_rising(@points)
 
+// A save is read through this, since testing `is_rising` as it's written would compare every pair.
+pub Curve is StandIn {
+  is_lossless = true
+
+  fn stand_in(self) -> List<Checkpoint> { @points }
+
+  fn from_stand_in(take points: List<Checkpoint>) -> Curve? {
+    if points.is_empty() { return none }
+    for index in 1..points.size {
+      invariant is_rising(points[..index])
+
+      before = points[index - 1]
+      if points[index].at < before.at or points[index].arrivals < before.arrivals { return none }
+    }
+
+    Curve { points }
+  }
+}
+
 pub fn Curve.new(first: Checkpoint) -> Curve { Curve { points: [first] } }
 
 pub fn Curve.push(edit self, point: Checkpoint) {

@@ -1,4 +1,5 @@
 // How long items that have left had waited, added up so that their mean can be bounded.
+import bytes { Bytes }
 import ./bounds { Bounds }
 import ./curve { Curve }
 import ./readings { Reading }
@@ -14,6 +15,8 @@ const longest_wait = 1 << 60
 pub type Waits { pub readonly count: Int = 0, at_least: i128 = 0, at_most: i128? = 0 }
   claim 0 <= @at_least <= @count * longest_wait
   claim if @at_most is some(most) { @at_least <= most <= @count * longest_wait }
+
+pub Waits is Bytes
 
 pub fn no_waits() -> Waits { Waits {} }
 

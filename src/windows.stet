@@ -1,5 +1,6 @@
 // Remembers where the queue stood about one window ago, how short it has been since, and how long
 // the items that have left since then had waited, without keeping every reading.
+import bytes { Bytes }
 import ./readings { Reading, backlog_at, in_order, is_possible }
 import ./waits { Waits, no_waits }
 
@@ -22,6 +23,8 @@ pub type Window { pub readonly length: WindowLength, pub readonly marks: List<Ma
   claim 1 <= @marks.size <= 9
   claim are_spaced(@marks, @length)
   claim every index in 1..@marks.size { in_order(@marks[index - 1].reading, @marks[index].reading) }
+
+pub Window is Bytes
 
 pub fn Window.new(length: WindowLength, first: Reading) -> Window {
   proved require is_possible(first)

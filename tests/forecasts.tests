@@ -1,10 +1,6 @@
 import backlog { Clearing, Forecast, Reading, Tracker }
-import ./helpers { reading }
+import ./helpers { clears_in, reading }
 import ./queue { Queue, long_run }
-
-fn clears_in(soonest: Duration, latest: Duration) -> Forecast {
-  :clears_in(Clearing { soonest, latest })
-}
 
 fn forecast_after(history: [Reading], window: Duration = 5m) -> Forecast {
   var tracker = Tracker.new(history[0], window: window)

@@ -1,0 +1,32 @@
+// The outside of a save: a header that gives its version, and a checksum that shows damage.
+import crc
+
+pub type RestoreError =
+  | unreadable
+  | wrong_queue(Text)  // It holds the name that the tracker was saved under.
+
+pub RestoreError is Shown {
+  fn text(self) -> Text {
+    match self {
+      :unreadable => "the save is unreadable"
+      :wrong_queue(name) => "the save is of another queue, \"{name}\""
+    }
+  }
+}
+
+// The last byte is the format's version. A release that writes another must still read this one.
+const header: [u8; 5] = ['B', 'K', 'L', 'G', 1]
+
+pub fn wrap(body: [u8]) -> List<u8> {
+  var saved = concat([header, body])
+  saved.put_le32(crc.crc32(0, saved))
+  saved
+}
+
+// Returns the body, or none if the header or the checksum is wrong.
+pub fn unwrap(saved: [u8]) -> [u8]? {
+  end = saved.size - 4
+  if end < header.size or saved[..header.size] != header { return none }
+  if saved.le32(end) != crc.crc32(0, saved[..end]) { return none }
+  saved[header.size..end]
+}

@@ -1,0 +1,112 @@
+import backlog { Bounds, Reading, Tracker }
+import ./helpers { between, clears_in, reading, save_a }
+import ./queue { SmallCapacity, long_run, queue_after }
+
+test "a restored tracker carries on where it stopped" {
+  var tracker = Tracker.restore(save_a(), "orders")
+  expect tracker.backlog() == 500 and tracker.oldest_age() == between(20s, 30s)
+  expect tracker.typical_wait() == between(5s, 25s) and tracker.forecast() == clears_in(25s, 25s)
+  expect tracker.record(reading(29, 1100, 600)) fails :time_went_back
+  expect tracker.record(reading(40, 50, 0)) fails :arrivals_went_back
+  expect tracker.save("orders") == save_a()
+
+  tracker.record(reading(40, 1200, 1000))
+  expect_case_one(tracker)
+}
+
+fn expect_case_one(tracker: Tracker) {
+  expect tracker.oldest_age() == between(10s, 20s)
+  expect tracker.typical_wait() == between(14_285_714us, 34_285_715us)
+  expect tracker.forecast() == clears_in(6_666_667us, 8s)
+}
+
+test "the time spent down is a gap between two readings" {
+  var tracker = Tracker.restore(save_a(), "orders")
+  tracker.record(reading(3630, 5000, 600))
+  expect tracker.backlog() == 4400 and tracker.oldest_age() == between(3620s, 3630s)
+  expect tracker.age_at(500) == between(0s, 3600s)
+  expect tracker.typical_wait() is none and tracker.forecast() == :not_draining
+}
+
+test "an earlier save undoes a reading that was far ahead" {
+  saved = save_a()
+  var tracker = Tracker.restore(saved, "orders")
+  tracker.record(reading(1_000_000, 1100, 600))
+  expect tracker.record(reading(40, 1200, 1000)) fails :time_went_back
+  tracker = Tracker.restore(saved, "orders")
+  tracker.record(reading(40, 1200, 1000))
+  expect_case_one(tracker)
+}
+
+test "a check that exits each minute still sees a day-long stall" {
+  var unbroken = Tracker.new(reading(0, 500, 0)), saved = unbroken.save("orders")
+  for minute in 1..=1440 {
+    totals = reading(60 * minute, 500 + 100 * minute, 0)
+    var tracker = Tracker.restore(saved, "orders")
+    tracker.record(totals)
+    saved = tracker.save("orders")
+    unbroken.record(totals)
+  }
+
+  last = Tracker.restore(saved, "orders")
+  expect last.backlog() == 144_500 and last.checkpoint_count() == 256
+  expect last.oldest_age() == Bounds { at_least: 24h, at_most: none }
+  expect saved.size - "orders".size <= 20_384 and saved == unbroken.save("orders")
+}
+
+test "restarts change no answer and no save" (seed: Int, capacity: SmallCapacity, window: u8) {
+  var queue = queue_after([:arrive(seed.floor_mod(10))])
+  var unbroken = Tracker.new(queue.reading(), capacity, (Int(window) + 1) * 250ms)
+  var tracker = copy unbroken
+  for step in long_run(seed) {
+    queue.apply(step)
+    if step is not :read { continue }
+    tracker = Tracker.restore(tracker.save("orders"), "orders")
+    tracker.record(queue.reading())
+    unbroken.record(queue.reading())
+    expect tracker.save("orders") == unbroken.save("orders")
+    expect tracker.typical_wait() == unbroken.typical_wait()
+    expect tracker.forecast() == unbroken.forecast()
+    for place in 0..queue.size() { expect tracker.age_at(place) == unbroken.age_at(place) }
+  }
+}
+
+test "a save opens under its own name, whatever that is, and no other" (name: Text, other: Text) {
+  saved = Tracker.new(reading(0, 7, 2)).save(name)
+  expect Tracker.restore(saved, name).backlog() == 5
+  if other == name { return }
+  expect Tracker.restore(saved, other) fails :wrong_queue(given) and given == name
+}
+
+test "the wrong queue's reason gives the saved name" {
+  expect Tracker.restore(save_a(), each("Orders", "", "orders ")) fails :wrong_queue("orders")
+}
+
+test "both reasons print" {
+  (saved, why) = each(
+    (List<u8>(), "the save is unreadable"),
+    (save_a(), `the save is of another queue, "orders"`),
+  )
+
+  var message = ""
+  _ = Tracker.restore(saved, "other") catch error { message = "{error}" }
+  expect message == why
+}
+
+test "the largest numbers are saved, in 4,000 bytes and 64 for each checkpoint" {
+  // The window has all nine marks, and each number takes as many bytes as it can.
+  capacity = each(3, Int.max_value())
+  most = Int.max_value()
+  first = Moment.from_seconds(-576_460_752_303)
+  last = Moment.from_seconds(576_460_752_303)
+  var tracker =
+    Tracker.new(Reading { at: first, arrivals: 1 << 60, departures: 1 << 60 }, capacity, 1_000_000h)
+  for left in reverse 0..1000 {
+    at = if left == 999 { first } else { last - left * 1250h }
+    departures = (1 << 60) + (999 - left) * (1 << 52)
+    tracker.record(Reading { at, arrivals: most - left, departures })
+    saved = tracker.save("")
+    expect saved.size <= 4000 + 64 * tracker.checkpoint_count()
+    expect Tracker.restore(saved, "").typical_wait() == tracker.typical_wait()
+  }
+}
