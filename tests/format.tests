@@ -1,0 +1,162 @@
+// What `restore` makes of bytes that this release's `save` didn't write.
+import backlog { Reading, Tracker }
+import bytes { Bytes }
+import codec
+import crc
+import ./helpers { reading, save_a }
+
+// Save A, as the first release that could save wrote it. It has to open for good.
+const version_one = [
+  "424b4c470182df30cd7b466f72646572738536037311af162c9f91a583bd07ad4295b71958021b80c3c901194c04",
+  "83bd07ad4295b7192c011b002d310119e80382c5b55fe11b002d3101a3031a116746c57919bc028399390ccb45e4",
+  "1c00d6117e031b005ed0b219580283bd07ad4295b7001a80969819840319bc028399390ccb45e41c001a7118021b",
+  "005ed0b2192c0183bd07ad4295b7192c011b002d310119e80319f4018399390ccb45e400000083bd07ad4295b719",
+  "58021b80c3c901194c04a402ad4295b700001a8096981984031b002d310119e8031b80c3c901194c0419000163b3",
+  "f37e",
+]
+
+test "a save of version 1 opens" {
+  saved = codec.from_hex(version_one.join("")) else panic("it isn't hex")
+  expect Tracker.restore(saved, "orders").save("orders") == save_a()
+}
+
+test "a save that's cut short or lengthened is unreadable" {
+  name = each("orders", "other")
+  saved = save_a()
+  for size in 0..saved.size {
+    expect Tracker.restore(saved[..size], name) fails :unreadable
+  }
+
+  for byte in 0..256 {
+    expect Tracker.restore(saved + [u8(byte)], name) fails :unreadable
+  }
+}
+
+test "a save with any one byte changed is unreadable" {
+  name = each("orders", "other")
+  saved = save_a()
+  for at in 0..saved.size {
+    for flip in 1..256 {
+      var damaged = copy saved
+      damaged[at] ^= u8(flip)
+      expect Tracker.restore(damaged, name) fails :unreadable
+    }
+  }
+}
+
+// The format as README.md gives it, with none of a tracker's rules.
+data RawSave is Bytes { name: Text, tracker: RawTracker }
+
+data RawTracker {
+  latest: Reading,
+  previous: Reading?,
+  capacity: Int,
+  curve: List<RawPoint>,
+  window: RawWindow,
+}
+
+data RawPoint { at: Moment, arrivals: Int }
+data RawWindow { length: Duration, marks: List<RawMark> }
+data RawMark { reading: Reading, waits_since: RawWaits, lowest_backlog: Int }
+data RawWaits { count: Int, at_least: i128, at_most: i128? }
+
+fn point(second: Int, arrivals: Int) -> RawPoint {
+  RawPoint { at: Moment.from_seconds(second), arrivals }
+}
+
+fn raw_a() -> RawTracker {
+  marks: List<RawMark> = [
+    RawMark {
+      reading: reading(10, 900, 0),
+      waits_since: RawWaits { count: 600, at_least: 3_000_000_000, at_most: 15_000_000_000 },
+      lowest_backlog: 700,
+    },
+    RawMark {
+      reading: reading(20, 1000, 300),
+      waits_since: RawWaits { count: 300, at_least: 3_000_000_000, at_most: 9_000_000_000 },
+      lowest_backlog: 700,
+    },
+    RawMark {
+      reading: reading(30, 1100, 600),
+      waits_since: RawWaits { count: 0, at_least: 0, at_most: 0 },
+      lowest_backlog: 500,
+    },
+  ]
+
+  RawTracker {
+    latest: reading(30, 1100, 600),
+    previous: reading(20, 1000, 300),
+    capacity: 256,
+    curve: [point(0, 0), point(10, 900), point(20, 1000), point(30, 1100)],
+    window: RawWindow { length: 20s, marks },
+  }
+}
+
+fn with_checksum(front: [u8]) -> List<u8> { concat([front, crc.crc32(0, front).le_bytes()]) }
+
+fn forged(tracker: RawTracker, version: u8 = 1) -> List<u8> {
+  with_checksum(concat(["BKLG", [version], bytes.encode(RawSave { name: "orders", tracker })]))
+}
+
+expect forged(raw_a()) == save_a()
+
+test "an unknown version is unreadable" {
+  expect Tracker.restore(forged(raw_a(), version: each(0, 2, 255)), "orders") fails :unreadable
+}
+
+test "a save that breaks a tracker's rules is unreadable, whatever its checksum" {
+  var raw = raw_a()
+  match each(0..24) {
+    0 => raw.latest.departures = 1101
+    1 => raw.capacity = 3
+    2 => raw = RawTracker { ..raw, capacity: 2, curve: [point(0, 0), point(30, 1100)] }
+    3 => raw.curve.clear()
+    4 => raw.curve[0].arrivals = -1
+    5 => raw.curve[1].arrivals = 600
+    6 => raw.curve[2].arrivals = 899
+    7 => raw.curve[2].at = Moment.from_seconds(9)
+    8 => raw.curve[3].arrivals = 1101
+    9 => raw.previous = none
+    10 => raw.previous = raw.latest
+    11 => raw.previous = reading(20, 1101, 300)
+    12 => raw.previous = reading(9, 1000, 300)
+    13 => raw.window.length = 0s
+    14 => raw.window.length = 10s
+    15 => raw.window.length = 81s
+    16 => raw.window.marks.clear()
+    17 => raw.window.marks.truncate(2)
+    18 => raw.window.marks[1].reading.arrivals = 1101
+    19 => raw.window.marks[1].lowest_backlog = each(-1, 701)
+    20 => raw.window.marks[0].lowest_backlog = 701
+    21 => raw.window.marks[0].waits_since.count = 599
+    22 => raw.window.marks[0].waits_since.at_least = each(-1, 15_000_000_001)
+    else => raw.window.marks[0].waits_since.at_most = i128.max_value()
+  }
+
+  expect Tracker.restore(forged(raw), each("orders", "other")) fails :unreadable
+}
+
+test "a forgery that opens is a tracker that works" {
+  saved = save_a()
+  var opened = 0
+  for at in 0..saved.size - 4 {
+    for flip in 1..256 {
+      var front = copy saved[..saved.size - 4]
+      front[at] ^= u8(flip)
+      var tracker = Tracker.restore(with_checksum(front), "orders") catch _ { continue }
+      opened += 1
+      for next in [tracker.latest, reading(40, 1200, 1000), reading(50, Int.max_value(), 1200)] {
+        tracker.record(next)
+        for answer in [tracker.oldest_age(), tracker.typical_wait()] {
+          expect answer is some(bounds)
+            and bounds.at_least >= 0s
+            and bounds.contains(bounds.at_least)
+        }
+
+        _ = tracker.forecast()
+      }
+    }
+  }
+
+  expect opened > 0
+}
