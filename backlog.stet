@@ -289,14 +289,34 @@ pub fn Tracker.save(self, name: Str) -> List<u8> {
 }
 
 // Returns the tracker that was saved under `name`. To it, the time since then is just a gap between
-// two readings.
-pub fn Tracker.restore(saved: [u8], name: Str) -> Tracker fails RestoreError {
+// two readings. An option that's left out keeps its saved value.
+pub fn Tracker.restore(
+  saved: [u8],
+  name: Str,
+  capacity: Capacity? = none,
+  window: WindowLength? = none,
+) -> Tracker fails RestoreError {
   claim terminates
 
   body = saves.unwrap(saved) else fail :unreadable
   save = bytes.try_decode<Save>(body) else fail :unreadable
   if save.name != name { fail :wrong_queue(save.name) }
-  save.tracker
+  var tracker = save.tracker
+  if capacity is some(most) { tracker.set_capacity(most) }
+  if window is some(length) { tracker.set_window(length) }
+  tracker
+}
+
+fn Tracker.set_capacity(edit self, capacity: Capacity) {
+  while @curve.points.size > capacity { @curve.thin() }
+  @capacity = capacity
+}
+
+// The marks are spaced for the old length, so another one starts afresh, as in a new tracker.
+fn Tracker.set_window(edit self, length: WindowLength) {
+  if length == @window.length { return }
+  @window = Window.new(length, @latest)
+  @previous = none
 }
 
 fn checkpoint_of(reading: Reading) -> Checkpoint {

@@ -134,6 +134,7 @@ test "a save that breaks a tracker's rules is unreadable, whatever its checksum"
   }
 
   expect Tracker.restore(forged(raw), each("orders", "other")) fails :unreadable
+  expect Tracker.restore(forged(raw), "orders", capacity: 256, window: 1h) fails :unreadable
 }
 
 test "a forgery that opens is a tracker that works" {

@@ -1,0 +1,92 @@
+// Restoring with a new capacity or window.
+import backlog { Tracker }
+import ./helpers { between, clears_in, reading, save_a }
+import ./queue { SmallCapacity, long_run, queue_after }
+
+// The save of a stalled queue, with six checkpoints.
+fn save_b() -> List<u8> {
+  var tracker = Tracker.new(reading(0, 0, 0))
+  for index, second in [10, 20, 25, 40, 60] { tracker.record(reading(second, 10 * (index + 1), 0)) }
+  tracker.save("orders")
+}
+
+test "giving the saved value is like giving none" {
+  tracker = Tracker.restore(save_a(), "orders", each(none, some(256)), each(none, some(20s)))
+  expect tracker.save("orders") == save_a()
+}
+
+test "a smaller capacity drops checkpoints by the usual rule" {
+  four = Tracker.restore(save_b(), "orders", capacity: 4)
+  expect four.capacity == 4 and four.checkpoint_count() == 4
+  expect four.oldest_age() == between(50s, 60s) and four.age_at(40) == between(0s, 20s)
+  expect four.age_at(10) == between(20s, 50s) and four.age_at(39) == between(20s, 50s)
+
+  three = Tracker.restore(save_b(), "orders", capacity: 3)
+  expect three.oldest_age() == between(50s, 60s)
+  for place in 10..50 { expect three.age_at(place) == between(0s, 50s) }
+}
+
+test "a smaller capacity leaves the typical wait and the forecast" {
+  tracker = Tracker.restore(save_a(), "orders", capacity: 3)
+  expect tracker.checkpoint_count() == 3 and tracker.oldest_age() == between(20s, 30s)
+  expect tracker.typical_wait() == between(5s, 25s) and tracker.forecast() == clears_in(25s, 25s)
+}
+
+test "a larger capacity keeps every checkpoint, and has room for more" {
+  small = Tracker.restore(save_b(), "orders", capacity: 3).save("orders")
+  var tracker = Tracker.restore(small, "orders", capacity: 5)
+  expect tracker.checkpoint_count() == 3
+  for each in [reading(70, 60, 0), reading(80, 70, 0)] { tracker.record(each) }
+  expect tracker.checkpoint_count() == 5 and tracker.oldest_age() == between(70s, 80s)
+  expect tracker.age_at(10) == between(20s, 70s) and tracker.age_at(50) == between(10s, 20s)
+}
+
+test "a different window starts afresh at the latest reading" {
+  var tracker = Tracker.restore(save_a(), "orders", window: 60s)
+  expect tracker.oldest_age() == between(20s, 30s)
+  expect tracker.window_start() == reading(30, 1100, 600) and tracker.previous is none
+  expect tracker.typical_wait() is none and tracker.forecast() == :too_early
+  tracker.record(reading(40, 1200, 1000))
+  expect tracker.typical_wait() == between(17.5s, 37.5s)
+  expect tracker.forecast() == clears_in(6_666_667us, 6_666_667us)
+}
+
+test "a new window gives no clearing time until time passes" {
+  var tracker = Tracker.restore(save_a(), "orders", capacity: 3, window: each(1us, 60s))
+  tracker.record(reading(30, 1100, 900))
+  expect tracker.typical_wait() == between(20s, 30s) and tracker.forecast() == :too_early
+}
+
+test "answers stay true and narrow as the options change" (
+  seed: Int,
+  options: List<(SmallCapacity?, u8?)>,
+) {
+  var queue = queue_after([:arrive(seed.floor_mod(3))])
+  var tracker = Tracker.new(queue.reading(), capacity: 12, window: 20s)
+  var smallest = 12, longest_gap = 0s, greatest_age = 0s
+  for index, step in long_run(seed) {
+    queue.apply(step)
+    if step is not :read { continue }
+    longest_gap = max(longest_gap, queue.now - tracker.latest.at)
+    greatest_age = max(greatest_age, queue.ages().first() else 0s)
+    tracker.record(queue.reading())
+    if options.get(index / 25) is some((capacity, window)) {
+      length = window.map(steps => (Int(steps) + 1) * 250ms)
+      tracker = Tracker.restore(tracker.save("orders"), "orders", capacity, length)
+      smallest = min(smallest, tracker.capacity)
+    }
+
+    widest = max(longest_gap, greatest_age * 2 / (smallest - 2))
+    for place, age in queue.ages() {
+      bounds = tracker.age_at(place) else panic("the item is waiting")
+      expect bounds.contains(age)
+      if bounds.at_most is some(most) { expect most - bounds.at_least <= widest }
+    }
+
+    waits = queue.waits()[tracker.window_start().departures..]
+    expect (tracker.typical_wait() is none) == waits.is_empty()
+    mean = tracker.typical_wait() else continue
+    expect mean.contains(waits.sum(wait => wait.micros()) / waits.size * 1us)
+    if mean.at_most is some(most) { expect most - mean.at_least <= widest + longest_gap + 1us }
+  }
+}
