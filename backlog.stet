@@ -284,6 +284,7 @@ pub fn Tracker.checkpoint_count(self) -> Int {
 // Returns all that the tracker knows, as bytes that `restore` only opens under the same `name`.
 pub fn Tracker.save(self, name: Str) -> List<u8> {
   claim terminates
+  claim @is_saved_in(result, name)
 
   saves.wrap(bytes.encode(Save { name, tracker: self }))
 }
@@ -297,6 +298,17 @@ pub fn Tracker.restore(
   window: WindowLength? = none,
 ) -> Tracker fails RestoreError {
   claim terminates
+  claim every before: Tracker {
+    every saved_name: Text {
+      if before.is_saved_in(saved, saved_name) {
+        if name == saved_name {
+          succeeds and result.resumes(before, capacity, window)
+        } else {
+          fails :wrong_queue(given) and given == saved_name
+        }
+      }
+    }
+  }
 
   body = saves.unwrap(saved) else fail :unreadable
   save = bytes.try_decode<Save>(body) else fail :unreadable
@@ -308,7 +320,7 @@ pub fn Tracker.restore(
 }
 
 fn Tracker.set_capacity(edit self, capacity: Capacity) {
-  while @curve.points.size > capacity { @curve.thin() }
+  if @curve.points.size > capacity { @curve.thin_to(capacity) }
   @capacity = capacity
 }
 
@@ -378,4 +390,29 @@ spec fn Tracker.keeps_bounds(self, before: Tracker, place: Int) -> Bool {
   was = before.age_at(place_before) else return age == Bounds { at_least: 0s, at_most: elapsed }
   age.at_least == was.at_least + elapsed
     and if was.at_most is some(most) { age.at_most == most + elapsed } else { age.at_most is none }
+}
+
+internal spec fn Tracker.is_saved_in(self, saved: [u8], name: Str) -> Bool {
+  saves.unwrap(saved) is some(body) and bytes.spells(body, Save { name, tracker: self })
+}
+
+// Whether this is the tracker `before`, apart from what these options have to change.
+internal spec fn Tracker.resumes(
+  self,
+  before: Tracker,
+  capacity: Capacity?,
+  window: WindowLength?,
+) -> Bool {
+  @latest == before.latest
+    and @capacity == (capacity else before.capacity)
+    and if before.curve.points.size <= @capacity {
+      identical(@curve, before.curve)
+    } else {
+      @curve.is_thinned_from(before.curve, @capacity)
+    }
+    and if window is some(length) and length != before.window.length {
+      @previous is none and @window.length == length and @window.is_fresh_at(@latest)
+    } else {
+      @previous == before.previous and identical(@window, before.window)
+    }
 }

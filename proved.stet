@@ -1,8 +1,52 @@
 // Laws about the package, most of them about a whole run of readings. This file is only here for
 // its proofs, and the package's users can't import it.
-import ./backlog { Bounds, Capacity, Reading, Refusal, Tracker, WindowLength }
+import ./backlog { Bounds, Capacity, Reading, Refusal, RestoreError, Tracker, WindowLength }
 import ./src/forecasts { is_too_slow, outpaced }
 import ./src/truth { Truth, is_causal, is_true_count, is_true_reading, total_wait }
+
+// The tracker is saved, and restored under the same name with these options.
+pub data Restart { name: Text, capacity: Capacity?, window: WindowLength? }
+
+// Every save opens, and the options change just what README.md says.
+pub fn after_restart(tracker: Tracker, restart: Restart) -> Tracker fails RestoreError {
+  spec keeps_capacity = (restart.capacity else tracker.capacity) == tracker.capacity
+  spec window = restart.window else tracker.window_length()
+  spec keeps_window = window == tracker.window_length()
+
+  claim succeeds and result.resumes(tracker, restart.capacity, restart.window)
+
+  // A tracker is a plain value, so one that's identical does the same after any later calls.
+  claim if succeeds and keeps_capacity and keeps_window { identical(result, tracker) }
+
+  claim succeeds and result.latest == tracker.latest and result.oldest_age() == tracker.oldest_age()
+  claim succeeds
+    and result.capacity == (restart.capacity else tracker.capacity)
+    and result.window_length() == window
+  claim succeeds and result.checkpoint_count() == min(tracker.checkpoint_count(), result.capacity)
+  claim if succeeds and tracker.checkpoint_count() <= result.capacity {
+    every place in 0..tracker.backlog() { result.age_at(place) == tracker.age_at(place) }
+  }
+
+  claim succeeds
+    and if keeps_window {
+      result.typical_wait() == tracker.typical_wait() and result.forecast() == tracker.forecast()
+    } else {
+      result.window_start() == tracker.latest
+        and result.previous is none
+        and result.typical_wait() is none
+    }
+
+  Tracker.restore(tracker.save(restart.name), restart.name, restart.capacity, restart.window)
+}
+
+// A save is refused under any other name, and the reason gives its own.
+pub fn other_names_are_refused(tracker: Tracker, name: Text, restart: Restart) -> Tracker
+    fails RestoreError {
+  proved require restart.name != name
+  claim fails :wrong_queue(given) and given == name
+
+  Tracker.restore(tracker.save(name), restart.name, restart.capacity, restart.window)
+}
 
 // Whatever the options, and whenever the items really arrived, true readings give true ages.
 pub fn ages_are_true(

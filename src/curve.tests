@@ -12,13 +12,18 @@ fn says_something_new(points: [Checkpoint], index: Int) -> Bool {
 // Small steps make for many ties, in both the times and the totals.
 type Rise = Int where 0 <= it <= 3
 
-test "a checkpoint is free to drop just if no item needs it" (rises: List<(Rise, Rise)>) {
+fn points_after(rises: [(Rise, Rise)]) -> List<Checkpoint> {
   var point = Checkpoint { at: Moment.epoch(), arrivals: 1 }, points: List<Checkpoint> = [point]
   for (seconds, items) in rises {
     point = Checkpoint { at: point.at + seconds * 1s, arrivals: point.arrivals + items }
     points.push(point)
   }
 
+  points
+}
+
+test "a checkpoint is free to drop just if no item needs it" (rises: List<(Rise, Rise)>) {
+  points = points_after(rises)
   for index in 1..points.size - 1 {
     cost = cost_of_dropping(points, index)
     if says_something_new(points, index) {
@@ -26,5 +31,16 @@ test "a checkpoint is free to drop just if no item needs it" (rises: List<(Rise,
     } else {
       expect cost == 0s
     }
+  }
+}
+
+test "thinning to a capacity is like thinning one at a time" (rises: List<(Rise, Rise)>) {
+  whole = Curve { points: points_after(rises + rises.reversed() + rises) }
+  var slow = copy whole
+  while slow.points.size > 3 {
+    slow.thin()
+    var fast = copy whole
+    fast.thin_to(slow.points.size)
+    expect fast.points == slow.points
   }
 }

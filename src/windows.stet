@@ -90,6 +90,10 @@ pub spec fn Window.keeps_up(self, now: Moment, gap: Duration) -> Bool {
   }
 }
 
+pub spec fn Window.is_fresh_at(self, first: Reading) -> Bool {
+  is_possible(first) and @marks == [Mark.new(first)]
+}
+
 pub spec fn Window.no_wider_than(self, width: Int) -> Bool {
   every mark in @marks { mark.waits_since.no_wider_than(width) }
 }
