@@ -286,7 +286,7 @@ pub fn Tracker.save(self, name: Str) -> List<u8> {
   claim terminates
   claim @is_saved_in(result, name)
 
-  saves.wrap(bytes.encode(Save { name, tracker: self }))
+  saves.wrap(bytes.encode(Save { name, tracker: copy self }))
 }
 
 // Returns the tracker that was saved under `name`. To it, the time since then is just a gap between
@@ -341,8 +341,9 @@ internal spec fn Tracker.window_keeps_up(self, gap: Duration) -> Bool {
   @window.keeps_up(@latest.at, gap)
 }
 
-internal spec fn Tracker.marks_are_among(self, history: [Reading]) -> Bool {
-  every mark in @window.marks { history.has(mark.reading) }
+// Whether the latest reading, and each one that the window could start from, passes a test.
+internal spec fn Tracker.is_made_of(self, is_real: fn(Reading) -> Bool) -> Bool {
+  is_real(@latest) and every mark in @window.marks { is_real(mark.reading) }
 }
 
 // Whether each mark has the lowest backlog of its own reading and of the `earlier` ones since.

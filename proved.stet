@@ -1,11 +1,14 @@
-// Laws about the package, most of them about a whole run of readings. This file is only here for
-// its proofs, and the package's users can't import it.
+// Laws about the package, most of them about a whole run of readings and restarts. This file is
+// only here for its proofs, and the package's users can't import it.
 import ./backlog { Bounds, Capacity, Reading, Refusal, RestoreError, Tracker, WindowLength }
 import ./src/forecasts { is_too_slow, outpaced }
 import ./src/truth { Truth, is_causal, is_true_count, is_true_reading, total_wait }
 
 // The tracker is saved, and restored under the same name with these options.
 pub data Restart { name: Text, capacity: Capacity?, window: WindowLength? }
+
+// What can happen to a tracker after its first reading.
+pub type Event = read(Reading) | restart(Restart)
 
 // Every save opens, and the options change just what README.md says.
 pub fn after_restart(tracker: Tracker, restart: Restart) -> Tracker fails RestoreError {
@@ -48,16 +51,27 @@ pub fn other_names_are_refused(tracker: Tracker, name: Text, restart: Restart) -
   Tracker.restore(tracker.save(name), restart.name, restart.capacity, restart.window)
 }
 
+fn apply(edit tracker: Tracker, event: Event) fails RestoreError {
+  claim succeeds
+
+  match event {
+    :read(reading) => tracker.record(reading) catch _ {}
+    :restart(restart) => tracker = after_restart(tracker, restart)
+  }
+}
+
 // Whatever the options, and whenever the items really arrived, true readings give true ages.
 pub fn ages_are_true(
   arrived: [Moment],
   first: Reading,
-  later: [Reading],
+  later: [Event],
   capacity: Capacity,
   window: WindowLength,
-) -> Tracker fails Refusal {
+) -> Tracker fails Refusal | RestoreError {
   proved require is_true_count(first.at, first.arrivals, arrived)
-  proved require every each in later { is_true_count(each.at, each.arrivals, arrived) }
+  proved require every event in later {
+    if event is :read(each) { is_true_count(each.at, each.arrivals, arrived) }
+  }
 
   claim if succeeds and result.backlog() > 0 {
     result.oldest_age() is some(bounds)
@@ -72,10 +86,10 @@ pub fn ages_are_true(
   }
 
   var tracker = Tracker.new(first, capacity, window)
-  for reading in later {
+  for event in later {
     invariant tracker.agrees_with(arrived)
 
-    tracker.record(reading) catch _ { continue }
+    apply(edit tracker, event)
   }
 
   tracker
@@ -84,10 +98,10 @@ pub fn ages_are_true(
 // Whenever the items really came and went, true readings give bounds on their true mean wait.
 pub fn typical_wait_is_true(
   first: Reading,
-  later: [Reading],
+  later: [Event],
   capacity: Capacity,
   window: WindowLength,
-) -> Tracker fails Refusal {
+) -> Tracker fails Refusal | RestoreError {
   claim every truth: Truth {
     if succeeds and are_true(first, later, truth) and result.typical_wait() is some(bounds) {
       from = result.window_start().departures
@@ -97,12 +111,12 @@ pub fn typical_wait_is_true(
   }
 
   var tracker = Tracker.new(first, capacity, window)
-  for reading in later {
+  for event in later {
     invariant every truth: Truth {
       if are_true(first, later, truth) { tracker.waits_agree_with(truth) }
     }
 
-    tracker.record(reading) catch _ { continue }
+    apply(edit tracker, event)
   }
 
   tracker
@@ -111,10 +125,10 @@ pub fn typical_wait_is_true(
 // An answer only lacks an upper bound if it's about an item that was waiting at the first reading.
 pub fn upper_bounds_are_given(
   first: Reading,
-  later: [Reading],
+  later: [Event],
   capacity: Capacity,
   window: WindowLength,
-) -> Tracker fails Refusal {
+) -> Tracker fails Refusal | RestoreError {
   claim if succeeds {
     every place in 0..result.backlog() {
       result.age_at(place) is some(bounds)
@@ -127,94 +141,121 @@ pub fn upper_bounds_are_given(
   }
 
   var tracker = Tracker.new(first, capacity, window)
-  for reading in later {
+  for event in later {
     invariant tracker.began_with(first.arrivals)
 
-    tracker.record(reading) catch _ { continue }
+    apply(edit tracker, event)
   }
 
   tracker
 }
 
-// A tracker, the longest time from one reading that it accepted to the next, and the greatest age
-// that it has been sure of. By `ages_are_true`, an item really reached that age.
-pub data Run { tracker: Tracker, longest_gap: Duration = 0s, greatest_age: Duration = 0s }
+// A tracker, and what its promises go by.
+pub data Run {
+  tracker: Tracker,
+  smallest_capacity: Capacity,
+  window: WindowLength,
+  window_first: Reading,  // The first reading, or the latest one when the window was last changed.
+  longest_gap: Duration = 0s,  // From one reading that it accepted to the next.
+  greatest_age: Duration = 0s,  // By `ages_are_true`, an item really reached this age.
+}
 
-fn Run.record(edit self, reading: Reading) {
+fn Run.new(first: Reading, capacity: Capacity, window: WindowLength) -> Run fails Refusal {
+  Run {
+    tracker: Tracker.new(first, capacity, window),
+    smallest_capacity: capacity,
+    window,
+    window_first: first,
+  }
+}
+
+fn Run.apply(edit self, event: Event) fails RestoreError {
   before = @tracker.latest
-  @tracker.record(reading) catch _ { return }
-  @longest_gap = max(@longest_gap, reading.at - before.at)
+  apply(edit @tracker, event)
+  @smallest_capacity = min(@smallest_capacity, @tracker.capacity)
+  @longest_gap = max(@longest_gap, @tracker.latest.at - before.at)
   if @tracker.oldest_age() is some(age) { @greatest_age = max(@greatest_age, age.at_least) }
+  if event is :restart(restart) and restart.window is some(length) and length != @window {
+    @window = length
+    @window_first = before
+  }
 }
 
 // Whatever the readings, the window starts at one of them, about one window ago.
 pub fn window_is_recent(
   first: Reading,
-  later: [Reading],
+  later: [Event],
   capacity: Capacity,
   window: WindowLength,
-) -> Run fails Refusal {
+) -> Run fails Refusal | RestoreError {
   claim if succeeds {
     start = result.tracker.window_start()
     reach = result.tracker.latest.at - start.at
-    (start == first or (later.has(start) and reach >= window))
-      and (reach.micros() - window.micros() - result.longest_gap.micros()) * 8 < window.micros()
+    length = result.window
+    (start == first or later.has(:read(start)))
+      and (start == result.window_first or reach >= length)
+      and (reach.micros() - length.micros() - result.longest_gap.micros()) * 8 < length.micros()
   }
 
-  var run = Run { tracker: Tracker.new(first, capacity, window) }
-  for reading in later {
-    invariant run.tracker.window_length() == window and run.longest_gap >= 0s
-    invariant run.tracker.marks_are_among([first] + later)
+  var run = Run.new(first, capacity, window)
+  for event in later {
+    invariant run.tracker.window_length() == run.window and run.longest_gap >= 0s
+    invariant run.tracker.is_made_of(each => each == first or later.has(:read(each)))
+    invariant run.tracker.window_start() == run.window_first
+      or run.tracker.latest.at - run.tracker.window_start().at >= run.window
 
     invariant every gap: Duration {
       if gap >= run.longest_gap { run.tracker.window_keeps_up(gap) }
     }
 
-    run.record(reading)
+    run.apply(event)
   }
 
   run
 }
 
 // No age's range is wider than the longest gap between readings, or than 2 / (capacity - 2) of the
-// greatest age, whichever is more. The typical wait's may be wider by a gap, and by its rounding.
+// greatest age, whichever is more, for the smallest capacity that the tracker has had. The typical
+// wait's may be wider by a gap, and by its rounding.
 pub fn ranges_are_narrow(
   first: Reading,
-  later: [Reading],
+  later: [Event],
   capacity: Capacity,
   window: WindowLength,
-) -> Run fails Refusal {
+) -> Run fails Refusal | RestoreError {
   claim if succeeds {
     every place in 0..result.tracker.backlog() {
-      result.tracker.age_at(place) is some(bounds) and is_within(bounds, widest(result, capacity))
+      result.tracker.age_at(place) is some(bounds) and is_within(bounds, widest(result))
     }
   }
 
   claim if succeeds and result.tracker.typical_wait() is some(bounds) {
-    is_within(bounds, widest(result, capacity) + result.longest_gap.micros() + 1)
+    is_within(bounds, widest(result) + result.longest_gap.micros() + 1)
   }
 
-  var run = Run { tracker: Tracker.new(first, capacity, window) }
-  for reading in later {
-    invariant run.tracker.capacity == capacity and run.longest_gap >= 0s and run.greatest_age >= 0s
+  var run = Run.new(first, capacity, window)
+  for event in later {
+    invariant run.tracker.capacity >= run.smallest_capacity
+      and run.longest_gap >= 0s
+      and run.greatest_age >= 0s
     invariant every width: Int {
-      if allows(run, capacity, width) { run.tracker.no_wider_than(width) }
+      if allows(run, width) { run.tracker.no_wider_than(width) }
     }
 
     invariant every width: Int {
       every gap: Duration {
-        if allows(run, capacity, width) and run.longest_gap <= gap and gap.micros() <= width {
+        if allows(run, width) and run.longest_gap <= gap and gap.micros() <= width {
           run.tracker.waits_no_wider_than(width + gap.micros())
         }
       }
     }
 
-    run.record(reading)
+    run.apply(event)
   }
 
-  prove allows(run, capacity, widest(run, capacity))
-  prove run.tracker.no_wider_than(widest(run, capacity))
-  prove run.tracker.waits_no_wider_than(widest(run, capacity) + run.longest_gap.micros())
+  prove allows(run, widest(run))
+  prove run.tracker.no_wider_than(widest(run))
+  prove run.tracker.waits_no_wider_than(widest(run) + run.longest_gap.micros())
   run
 }
 
@@ -226,10 +267,10 @@ pub data History { tracker: Tracker, earlier: List<Reading> = [] }
 // window.
 pub fn clearing_needs_progress(
   first: Reading,
-  later: [Reading],
+  later: [Event],
   capacity: Capacity,
   window: WindowLength,
-) -> History fails Refusal {
+) -> History fails Refusal | RestoreError {
   claim if succeeds and result.tracker.forecast() is :clears_in(_) {
     every each in result.earlier {
       if each.at >= result.tracker.window_start().at { outpaced(each, result.tracker.latest) }
@@ -245,12 +286,12 @@ pub fn clearing_needs_progress(
   }
 
   var tracker = Tracker.new(first, capacity, window), earlier = List<Reading>()
-  for reading in later {
+  for event in later {
     invariant tracker.lows_agree_with(earlier)
 
     before = tracker.latest
-    tracker.record(reading) catch _ { continue }
-    if reading.at > before.at { earlier.push(before) }
+    apply(edit tracker, event)
+    if tracker.latest.at > before.at { earlier.push(before) }
   }
 
   History { tracker, earlier }
@@ -264,23 +305,24 @@ pub proof fn barely_draining_is_too_slow(tracker: Tracker) {
   }
 }
 
-spec fn widest(run: Run, capacity: Capacity) -> Int {
-  max(run.longest_gap.micros(), 2 * run.greatest_age.micros() / (capacity - 2))
+spec fn widest(run: Run) -> Int {
+  max(run.longest_gap.micros(), 2 * run.greatest_age.micros() / (run.smallest_capacity - 2))
 }
 
 // Whether `width` is at least `widest`, said without a division.
-spec fn allows(run: Run, capacity: Capacity, width: Int) -> Bool {
-  run.longest_gap.micros() <= width and 2 * run.greatest_age.micros() < (width + 1) * (capacity - 2)
+spec fn allows(run: Run, width: Int) -> Bool {
+  run.longest_gap.micros() <= width
+    and 2 * run.greatest_age.micros() < (width + 1) * (run.smallest_capacity - 2)
 }
 
 spec fn is_within(bounds: Bounds, width: Int) -> Bool {
   if bounds.at_most is some(most) { most.micros() - bounds.at_least.micros() <= width }
 }
 
-spec fn are_true(first: Reading, later: [Reading], truth: Truth) -> Bool {
-  is_causal(truth)
-    and is_true_reading(first, truth)
-    and every each in later { is_true_reading(each, truth) }
+spec fn are_true(first: Reading, later: [Event], truth: Truth) -> Bool {
+  is_causal(truth) and is_true_reading(first, truth) and every event in later {
+    if event is :read(each) { is_true_reading(each, truth) }
+  }
 }
 
 // Whether `total / count` microseconds is within the bounds, with no rounding.
