@@ -2,6 +2,7 @@
 // only here for its proofs, and the package's users can't import it.
 import ./backlog { Bounds, Capacity, Reading, Refusal, RestoreError, Tracker, WindowLength }
 import ./src/forecasts { is_too_slow, outpaced }
+import ./src/saves { change_shows }
 import ./src/truth { Truth, is_causal, is_true_count, is_true_reading, total_wait }
 
 // The tracker is saved, and restored under the same name with these options.
@@ -49,6 +50,24 @@ pub fn other_names_are_refused(tracker: Tracker, name: Text, restart: Restart) -
   claim fails :wrong_queue(given) and given == name
 
   Tracker.restore(tracker.save(name), restart.name, restart.capacity, restart.window)
+}
+
+// A save with any one byte changed is unreadable, whatever name and options are given.
+pub fn a_changed_byte_is_caught(
+  tracker: Tracker,
+  name: Text,
+  at: Size,
+  flip: u8,
+  restart: Restart,
+) -> Tracker fails RestoreError {
+  proved require flip != 0
+  claim fails :unreadable
+
+  var saved = tracker.save(name)
+  place = at % saved.size
+  proof change_shows(saved, place, saved[place] ^ flip)
+  saved[place] ^= flip
+  Tracker.restore(saved, restart.name, restart.capacity, restart.window)
 }
 
 fn apply(edit tracker: Tracker, event: Event) fails RestoreError {

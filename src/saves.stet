@@ -30,3 +30,16 @@ pub fn unwrap(saved: [u8]) -> [u8]? {
   if saved.le32(end) != crc.crc32(0, saved[..end]) { return none }
   saved[header.size..end]
 }
+
+pub proof fn change_shows(saved: List<u8>, at: Int, byte: u8) {
+  require unwrap(saved) is not none, 0 <= at < saved.size, byte != saved[at]
+  claim unwrap(saved.with_item_at(at, byte)) is none
+
+  end = saved.size - 4
+  if at < end {
+    crc.crc32_shows_change(0, saved[..end], at, byte)
+    prove saved.with_item_at(at, byte)[..end] == saved[..end].with_item_at(at, byte)
+  } else {
+    prove saved.with_item_at(at, byte)[..end] == saved[..end]
+  }
+}
