@@ -19,7 +19,7 @@ None.
 
 ## Other rules
 - Readings may share a time. "The previous reading" is the last one with an earlier time, so repeating a reading doesn't change the forecast. The window's low point is taken from the reading that it starts at, and from the last one of each earlier time.
-- The window starts at a reading that's at least `window` old, or at the first reading until there is one. It may reach back further by an eighth of `window` and one gap between readings.
+- The window starts at a reading that's at least `window` old, or until there is one, at the first reading or the one where `window` was last changed. It may reach back further by an eighth of `window` and one gap between readings.
 - Bounds include both ends. A mean's are rounded outward to a microsecond, and a clearing time is rounded up.
 - Damage is reported before the name is looked at, and the saved capacity is checked before a new one is applied. So a new option never makes a bad save readable.
 - Names are compared byte for byte, with no folding of case, spaces or accents.

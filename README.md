@@ -39,6 +39,8 @@ Every answer is as of the latest reading, which is `tracker.latest`.
 | `typical_wait()` | `Bounds` on the mean time from arrival to departure of the items that left during the window, or none if none did. It doesn't show a stall, so alert on `oldest_age()`. |
 | `forecast()` | `:clears_in(Clearing { soonest, latest })`, or why there's no such time. |
 | `window_start()`, `checkpoint_count()` | The reading that the window is measured from, and how many checkpoints are kept. |
+| `save(name)` | The tracker as bytes, under any name that you give its queue. It never fails, and changes nothing. |
+| `Tracker.restore(saved, name, capacity: none, window: none)` | The tracker that was saved, with its saved options unless you give new ones. It fails with a `RestoreError`. |
 
 **Bounds** have an `at_least` and an `at_most`. There's no `at_most` if the answer depends on an item that was already waiting at the first reading. If you know a time when nothing had arrived yet, make that the first reading, with totals of 0.
 
@@ -48,27 +50,92 @@ Every answer is as of the latest reading, which is `tracker.latest`.
 
 Batches can also give a time for a backlog that's growing, if the window's readings missed the dip after the batch before. That happens when batches are further apart than `window`, when the tracker has only just started, or when readings drift against the batches, as one every 28s does against a batch every 30s. With regular arrivals and batches, you can rule it out once a whole window has passed: make `window` at least the time between batches, and take readings at a gap that divides that time.
 
-**Thinning.** A tracker that would go over its capacity drops one checkpoint. It never drops the two oldest, which hold the bounds of the oldest item, or the newest. Of the rest, it drops one that says nothing new, or else the one whose neighbors are closest in time. An age's range is no wider than the longest gap between accepted readings, or than 2 / (capacity − 2) of the greatest age that any item has reached, whichever is more. By default that share is under 1%. The typical wait's range may be wider by one more gap, and a microsecond. A reading takes time in proportion to the capacity, and a month of them at one a second takes a second or two in all.
+**Thinning.** A tracker that would go over its capacity drops one checkpoint. It never drops the two oldest, which hold the bounds of the oldest item, or the newest. Of the rest, it drops one that says nothing new, or else the one whose neighbors are closest in time. An age's range is no wider than the longest gap between accepted readings, or than 2 / (capacity − 2) of the greatest age that any item has reached, whichever is more. That goes by the smallest capacity that the tracker has had, and by default the share is under 1%. The typical wait's range may be wider by one more gap, and a microsecond. A reading takes time in proportion to the capacity, and a month of them at one a second takes a second or two in all.
 
-**Your part.** The bounds are only as true as the readings. Take both totals and the time together, from a clock that doesn't jump. `Clock.now()` can, so call it once for `start`, keep `began = Clock.monotonic()`, and time each reading as `start + (Clock.monotonic() - began)`. Count both totals from a moment when the queue was empty, as a log's offsets do, and count an item that's discarded as a departure. If the counters are reset, start a new tracker. Do the same if readings keep being refused. A time or a total that's wrongly far ahead is accepted, and then true ones are refused until they pass it, and the ages that follow can be false.
+**Your part.** The bounds are only as true as the readings. Take both totals and the time together, from a clock that doesn't jump. `Clock.now()` can, so call it once for `start`, keep `began = Clock.monotonic()`, and time each reading as `start + (Clock.monotonic() - began)`. Count both totals from a moment when the queue was empty, as a log's offsets do, and count an item that's discarded as a departure. If the counters are reset, start a new tracker. Do the same if readings keep being refused. A time or a total that's wrongly far ahead is accepted, and then true ones are refused until they pass it, and the ages that follow can be false. Restoring a save from before that reading undoes it.
+
+## Saving and restoring
+A watcher that restarts with a new tracker forgets how long the queue has been stuck. So save the tracker, and restore it. The time spent down is just a gap between two readings. The package touches no file or clock, so where the bytes go is up to you. This check is run each minute with the queue's two totals, and exits. Its limits in package.stet need `may edit orders.tracker`.
+
+```stet
+import io
+import you/backlog { Reading, Tracker }
+
+const file = "orders.tracker"
+
+fn main() -> u8 {
+  [arrivals, departures] = Env.args().map(total => total.to_int() else -1) else {
+    Log.line("usage: check ARRIVALS DEPARTURES")
+    return 2
+  }
+
+  reading = Reading { at: Clock.now(), arrivals, departures }
+
+  // Only a missing file starts a new tracker. A bad save or a refused reading fails the check,
+  // since starting afresh would clear the alert on a queue that may still be stuck.
+  var tracker = Tracker.new(reading)
+  if io.exists(file) { tracker = Tracker.restore(io.read(file), "orders") }
+  tracker.record(reading)
+  io.save(file, tracker.save("orders"))
+
+  Console.print("{tracker.backlog()} waiting")
+  if tracker.oldest_age() is some(age) { Console.print("oldest: {age}") }
+  0
+}
+```
+
+**Why it can fail.** A save is `:unreadable` if it's empty, cut short, lengthened, damaged, of an unknown version, or describes something that breaks a tracker's rules. Any one changed byte is caught, and other accidents almost always are, but a deliberate forgery may not be. If it's readable and the name isn't exactly the saved one, the reason is `:wrong_queue(saved_name)`. Both reasons print.
+
+**New options.** Giving the saved value is like giving none.
+- A smaller `capacity` drops checkpoints one at a time, by the rule under "Thinning", until they fit. The oldest item's bounds, the typical wait and the forecast stay as they were. A larger one keeps them all, and has room for more.
+- A different `window` starts afresh at the latest saved reading, as in a new tracker. There's no previous reading, no typical wait until an item leaves, and no clearing time until time passes. Every age keeps its bounds, and later waits are worked out from them.
+
+**Time across a restart.** A monotonic clock means nothing to the next process, so each one has to take its own `start` from `Clock.now()`, and time its readings from that as under "Your part". Don't carry on from the saved time, which would leave out the time spent down. If the wall clock jumped or drifted in between, ages are off by that much, so keep it in sync, or use the queue's own clock if it has one. If it's behind `tracker.latest.at`, readings are refused until it catches up.
+
+**What a save can't mend.** Counters that were reset still need a new tracker, since their totals can't be compared with the saved ones. A reading that was wrongly far ahead is saved like any other, but restoring an earlier save undoes it, so keep a few.
+
+**The format.** The same name, options and readings always give the same bytes. Apart from the name, they take at most 4,000 bytes, plus 64 for each checkpoint. Later releases will open version 1, which is:
+
+| Bytes | What they hold |
+|-|-|
+| 4 | `BKLG`, in ASCII |
+| 1 | The version, which is 1 |
+| Any number | A Save, in Stet's binary format (`stet doc BYTES.binary`) |
+| 4 | The CRC-32 of all the bytes before these, as gzip computes it, least significant byte first |
+
+| Record | Its fields |
+|-|-|
+| Save | `name` is text, and `tracker` is a Tracker. |
+| Tracker | `latest` is a Reading, `previous` is a Reading or none, and `capacity` is an integer. `curve` is a list of Checkpoints, oldest first, and `window` is a Window. |
+| Reading | `at`, in microseconds since 1970 began in UTC, `arrivals` and `departures`. |
+| Checkpoint | The `at` and `arrivals` of a reading. |
+| Window | `length`, in microseconds, and `marks`, a list of one to nine Marks, oldest first. The window starts at the first. |
+| Mark | `reading` is a Reading. `lowest_backlog` is the window's low point from then on, before the latest reading's time. `waits_since` is the Waits of the items that have left since. |
+| Waits | The `count` of items, and bounds on the sum of their waits in microseconds: `at_least`, and `at_most` or none. Those two have 128 bits. |
+
+The rules that a save has to keep are the claims under the types Tracker, Curve, Window and Waits. Stet counts these among your program's saved types, so run `stet accept` before you release it.
 
 ## What's proved
-These hold for any capacity and window that are in range. The laws about a whole run of readings are in proved.stet.
+These hold for any capacity and window that are in range. The laws about a whole run are in proved.stet, and cover any number of saves, restores and changes of options between its readings.
 - **Readings.** The backlog is exactly arrivals minus departures, and is never negative. A reading is refused just when the table above says, and then changes nothing.
 - **The bounds are true.** For any run of true readings, the true age of the oldest item, and of every other, lies within its bounds. So does the true mean wait of the items that have left since `window_start()`. That your readings are true is assumed.
 - **The bounds are narrow.** Ages and the typical wait keep to the widths under "Thinning". An `at_most` is missing just when the answer depends on an item that was waiting at the first reading.
 - **Thinning only happens when it has to.** Until then, each item's bounds are those of the two readings that it arrived between. A reading never widens the range of the item that's oldest after it, though that range may have been widened while the item was further back.
-- **The window moves on.** It starts at the first reading, or at a later one that's at least `window` old. It never reaches back further than `window`, an eighth of that, and the longest gap between readings.
+- **The window moves on.** It starts at the first reading, or the latest one when `window` was last changed, or at a later one that's at least `window` old. It never reaches back further than `window`, an eighth of that, and the longest gap between readings.
 - **The forecast.** A clearing time is offered only if more items left than arrived since `window_start()`, since the previous reading, and since each reading between them. Of readings that share a time, the last stands for them all. If they did and items are waiting, `soonest` and `latest` are the times at the two paces, rounded up to a microsecond, or else it's `:barely_draining` because one of them is too long for a Duration. The other answers are given just when "The forecast" says.
 - **What's kept is bounded.** After any call, a tracker holds at most `capacity` checkpoints, and at most nine readings with their sums and low points for the window. The proof counts those, and not bytes.
-- **No call panics,** and `record` always ends.
+- **Restoring.** Every save opens under its own name. With its options unchanged, the tracker is identical to the one that was saved, so it gives the same answers, refusals and saves from then on. Under any other name it's the wrong queue, and the reason gives the saved name. With any one byte changed it's unreadable, whatever the name.
+- **New options.** They leave the latest reading and the oldest item's bounds as they were. A capacity keeps as many checkpoints as fit, and if they all do, every age keeps its bounds. The same window keeps the typical wait and the forecast, and a different one starts at the latest reading, with no previous reading and no typical wait.
+- **No call panics,** whatever bytes a tracker was restored from, and `record`, `save` and `restore` always end.
 
 ## What's only tested
 - The defaults of 256 checkpoints and 5 minutes.
-- Which checkpoint is thinned. That it has the lowest cost of those that may go is proved, but that the cost follows the rule under "Thinning" is only tested.
+- Which checkpoint is thinned. That it has the lowest cost of those that may go is proved, but that the cost follows the rule under "Thinning" is only tested. So is that a smaller capacity drops the same ones as thinning one at a time.
+- That a save is unreadable if it's cut short, lengthened, of an unknown version or against a tracker's rules.
+- How many bytes a save takes, that they're laid out as above, and that a stored save of version 1 still opens.
 - That until a checkpoint is thinned, the typical wait's bounds are exactly the means of each item's. This is checked against a simulated queue that remembers every item, as are the ages and the forecast.
 - The advice on readings under "Batches".
-- Which `Refusal` is given, `Bounds.contains`, and how answers print.
-- That the example above prints what it says, and that `stet add` warns of no loop or panic (test/new_user.sh).
+- Which `Refusal` is given, `Bounds.contains`, and how answers and reasons print.
+- That the two examples above do what they say, and that `stet add` warns of no loop or panic (test/new_user.sh).
 
-Speed is only measured by hand, with test/long_run.stet. No rule is left to a check at run time, except that a capacity under 3, or a window that isn't positive, panics in the caller.
+Speed is only measured by hand, with test/long_run.stet and test/large_save.stet. A million checkpoints are saved and restored in a twentieth of a second, or in two seconds if nearly all have to be dropped. No rule is left to a check at run time, except that a tracker's rules are checked on every save that's read, and that a capacity under 3, or a window that isn't positive, panics in the caller.

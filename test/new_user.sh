@@ -1,5 +1,5 @@
 #!/bin/sh
-# Does what a new user would: adds the package to an empty project, and runs the README's example.
+# Does what a new user would: adds the package to an empty project, and runs the README's examples.
 set -eu
 
 package=$PWD
@@ -11,8 +11,34 @@ stet new . tool empty > /dev/null
 stet add "$package" you/backlog > added.txt 2>&1 || { cat added.txt; exit 1; }
 if grep -e 'may not terminate' -e 'could panic' added.txt; then exit 1; fi
 
-# Each line of the example that prints ends with a comment that says what.
-sed -n '/^```stet$/,/^```$/p' "$package/README.md" | grep -v '^```' > src/main.stet
+example() {
+  awk -v wanted="$1" '/^```$/ { inside = 0 } inside; /^```stet$/ { inside = ++seen == wanted }' \
+    "$package/README.md" > src/main.stet
+}
+
+# Each line of the first example that prints ends with a comment that says what.
+example 1
 sed -n 's|.*Console\.print.*  // ||p' src/main.stet > expected.txt
 stet run > printed.txt
 diff expected.txt printed.txt
+
+# The second is a check that exits. Its next run has to remember when the first items came.
+example 2
+awk '{ print } /^limits / { print "  may edit orders.tracker" }' package.stet > limits.txt
+mv limits.txt package.stet
+stet build --dev -o check > built.txt 2>&1 || { cat built.txt; exit 1; }
+./check 500 0 | grep -x 'oldest: at least 0s'
+sleep 1
+./check 600 0 | grep -Ex 'oldest: at least [1-9][0-9.]*s'
+
+# It fails on counters that were reset, and on a damaged save, and leaves the file as it was.
+refuses() {
+  cp orders.tracker before
+  if ./check "$1" 0 2> error.txt; then exit 1; fi
+  grep "$2" error.txt
+  cmp before orders.tracker
+}
+
+refuses 10 'the total of arrivals has fallen'
+echo >> orders.tracker
+refuses 700 'the save is unreadable'
