@@ -137,6 +137,17 @@ test "a save that breaks a tracker's rules is unreadable, whatever its checksum"
   expect Tracker.restore(forged(raw), "orders", capacity: 256, window: 1h) fails :unreadable
 }
 
+test "a count that's far beyond the bytes is refused without making room for it" {
+  // These bytes begin a text, a list, a record and a list of records, with a count of 5 or 8 bytes.
+  kind = u8(each(64, 96, 128, 160))
+  count: List<u8> = each([kind + 28, 0, 0, 0, 0, 255], [kind + 31, 0, 0, 0, 0, 0, 0, 0, 127])
+  saved = save_a()
+  for at in 5..saved.size - 4 {
+    front = concat([saved[..at], count, saved[at + 1..saved.size - 4]])
+    expect Tracker.restore(with_checksum(front), "orders") fails :unreadable
+  }
+}
+
 test "a forgery that opens is a tracker that works" {
   saved = save_a()
   var opened = 0
