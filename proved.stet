@@ -220,8 +220,6 @@ pub fn window_is_recent(
   for event in later {
     invariant run.tracker.window_length() == run.window and run.longest_gap >= 0s
     invariant run.tracker.is_made_of(each => each == first or later.has(:read(each)))
-    invariant run.tracker.window_start() == run.window_first
-      or run.tracker.latest.at - run.tracker.window_start().at >= run.window
 
     invariant every gap: Duration {
       if gap >= run.longest_gap { run.tracker.window_keeps_up(gap) }

@@ -78,6 +78,7 @@ pub spec fn Chain.rank(self, index: Int) -> Int {
   @links[..index].count(link => link.is_kept)
 }
 
+// Ranks run from 0 to one less than the count, and go up by one along each link.
 pub proof fn ranks_step(chain: Chain, index: Int) {
   require chain.has(index) and index < chain.last()
   claim chain.rank(chain.after(index)) == chain.rank(index) + 1

@@ -25,8 +25,6 @@ pub Curve is StandIn {
   fn from_stand_in(take points: List<Checkpoint>) -> Curve? {
     if points.is_empty() { return none }
     for index in 1..points.size {
-      invariant is_rising(points[..index])
-
       before = points[index - 1]
       if points[index].at < before.at or points[index].arrivals < before.arrivals { return none }
     }
@@ -196,9 +194,11 @@ fn Curve.pop_cheapest(self, edit offers: Heap<Offer>, chain: Chain) -> Offer {
   }
 
   // More than three are left, so there's an offer for one between the second and the last.
-  proof ranks_step(chain, 0)
-  proof ranks_step(chain, 1)
-  prove chain.has(chain.after(1)) and 2 <= chain.after(1) < chain.last()
+  prove chain.has(chain.after(1)) and 2 <= chain.after(1) < chain.last() by {
+    ranks_step(chain, 0)
+    ranks_step(chain, 1)
+  }
+
   loop {
     invariant @has_offers(offers, chain)
     decreases offers.size
@@ -230,7 +230,6 @@ fn Curve.along(self, chain: Chain) -> Curve {
     invariant chain.has(index) and kept.points.size == size and chain.rank(index) == size - 1
     invariant kept.points[0] == @points[0] and kept.newest() == @points[index]
     invariant if index > 0 { kept.points.size > 1 and kept.points[1] == @points[1] }
-    invariant every point in kept.points { @points.has(point) }
     invariant every width: Int {
       if @is_narrow_along(chain, width) { kept.no_wider_than(width) }
     }
@@ -240,7 +239,6 @@ fn Curve.along(self, chain: Chain) -> Curve {
     kept.push(@points[index])
   }
 
-  proof if index < chain.last() { ranks_step(chain, index) }
   kept
 }
 
