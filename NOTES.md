@@ -16,6 +16,12 @@ None.
 10. True ages and the true typical wait stay within their bounds, through any number of saves, restores and changes of options.
 11. No bytes whatever make the caller crash or hang, either on restoring or in any later call.
 12. A save that's damaged, or is of another queue, is refused. One that an earlier release wrote still opens.
+13. A summary never fails. Its backlog is the exact sum of its trackers' backlogs, however large.
+14. The true age of the oldest item in any of a summary's queues, each as of its own latest reading, lies within the summary's bounds. They're no wider than the widest of its trackers' oldest ages, and only lack an upper end if one of those does.
+15. The queue that's furthest behind has items waiting, and is the first of those whose oldest age has the greatest lower end.
+16. A summary of one tracker gives that tracker's own backlog and oldest age.
+17. Adding an empty queue to the end of the list never changes a summary.
+18. Asking for a summary changes no tracker.
 
 ## Other rules
 - Readings may share a time. "The previous reading" is the last one with an earlier time, so repeating a reading doesn't change the forecast. The window's low point is taken from the reading that it starts at, and from the last one of each earlier time.
@@ -23,3 +29,4 @@ None.
 - Bounds include both ends. A mean's are rounded outward to a microsecond, and a clearing time is rounded up.
 - Damage is reported before the name is looked at, and the saved capacity is checked before a new one is applied. So a new option never makes a bad save readable.
 - Names are compared byte for byte, with no folding of case, spaces or accents.
+- A summary's age has the greatest lower end and the greatest upper end of its queues' oldest ages. So its upper end, or the lack of one, may come from a queue other than the one that's furthest behind, whose own bounds could miss the oldest item (rule 14).
