@@ -11,6 +11,7 @@ import ./src/curve { Checkpoint, Curve }
 import ./src/forecasts { clears_at, outpaced }
 import ./src/readings { backlog_at, in_order, is_possible }
 import ./src/saves
+import ./src/summaries
 import ./src/truth { Truth, is_causal, is_true_count, is_true_reading, total_wait }
 import ./src/waits
 import ./src/windows { Window }
@@ -21,6 +22,7 @@ pub type Forecast = forecasts.Forecast
 pub type Reading = readings.Reading
 pub type Refusal = readings.Refusal
 pub type RestoreError = saves.RestoreError
+pub type Summary = summaries.Summary
 pub type WindowLength = windows.WindowLength
 
 // Three is the fewest that can hold one checkpoint on each side of the oldest item, and the newest.
@@ -317,6 +319,25 @@ pub fn Tracker.restore(
   if capacity is some(most) { tracker.set_capacity(most) }
   if window is some(length) { tracker.set_window(length) }
   tracker
+}
+
+// Returns the backlog of all the queues, bounds on the age of the oldest item in any of them, and
+// which is furthest behind. Each tracker counts as of its own latest reading.
+pub fn summarize(trackers: [Tracker]) -> Summary {
+  var summary = Summary { backlog: 0, oldest_age: none, furthest_behind: none }
+  for position, tracker in trackers {
+    age = tracker.oldest_age() else continue
+    summary.backlog += tracker.backlog()
+    if summary.oldest_age is some(oldest) {
+      if age.at_least > oldest.at_least { summary.furthest_behind = position }
+      summary.oldest_age = bounds.of_longer(oldest, age)
+    } else {
+      summary.furthest_behind = position
+      summary.oldest_age = age
+    }
+  }
+
+  summary
 }
 
 fn Tracker.set_capacity(edit self, capacity: Capacity) {

@@ -14,3 +14,12 @@ pub Bounds is Shown {
 pub fn Bounds.contains(self, time: Duration) -> Bool {
   @at_least <= time and (@at_most is not some(most) or time <= most)
 }
+
+// Returns bounds on the longer of two times. Where the ranges overlap, either time may be the
+// longer, so the two ends needn't come from the same range.
+pub fn of_longer(a: Bounds, b: Bounds) -> Bounds {
+  Bounds {
+    at_least: max(a.at_least, b.at_least),
+    at_most: if a.at_most is some(x) and b.at_most is some(y) { max(x, y) } else { none },
+  }
+}

@@ -1,0 +1,82 @@
+import backlog { Bounds, Reading, Summary, Tracker, summarize }
+import ./helpers { between, reading }
+
+// Each reading is (seconds, arrivals, departures).
+fn tracker_of(readings: [(Int, Int, Int)]) -> Tracker {
+  all = readings.map(((second, arrivals, departures)) => reading(second, arrivals, departures))
+  var tracker = Tracker.new(all[0])
+  for each in all[1..] { tracker.record(each) }
+  tracker
+}
+
+fn draining() -> Tracker {
+  tracker_of([(0, 0, 0), (10, 900, 0), (20, 1000, 300), (30, 1100, 600)])
+}
+
+fn burst() -> Tracker { tracker_of([(0, 0, 0), (25, 0, 0), (30, 5000, 0)]) }
+fn empty() -> Tracker { tracker_of([(0, 0, 0), (30, 40, 40)]) }
+fn stuck_from_the_start() -> Tracker { tracker_of([(0, 7, 0), (50, 7, 0)]) }
+fn one_item() -> Tracker { tracker_of([(0, 0, 0), (5, 1, 0), (45, 1, 0)]) }
+
+fn waiting(backlog: i128, oldest_age: Bounds, furthest_behind: Int) -> Summary {
+  Summary { backlog, oldest_age, furthest_behind }
+}
+
+fn at_least(time: Duration) -> Bounds { Bounds { at_least: time, at_most: none } }
+
+test "the queue that's furthest behind is the oldest, and not the longest" {
+  expect summarize([burst(), draining(), empty()]) == waiting(5500, between(20s, 30s), 1)
+}
+
+test "an empty queue has a position, but is never furthest behind" {
+  expect summarize([burst()]) == waiting(5000, between(0s, 5s), 0)
+  expect summarize([empty(), burst()]) == waiting(5000, between(0s, 5s), 1)
+}
+
+test "a tracker that's listed twice counts twice, and the first wins the tie" {
+  twice = draining()
+  expect summarize([empty(), twice, twice]) == waiting(1000, between(20s, 30s), 1)
+}
+
+test "with nothing waiting, there's no age and no position" {
+  nothing = Summary { backlog: 0, oldest_age: none, furthest_behind: none }
+  expect summarize([]) == nothing
+  expect summarize([empty(), empty()]) == nothing
+}
+
+test "an item that was there at a first reading leaves the summary no upper end" {
+  expect summarize([draining(), burst(), stuck_from_the_start()]) == waiting(5507, at_least(50s), 2)
+}
+
+test "each tracker counts as of its own latest reading" {
+  var trackers = [draining(), one_item()]
+  expect summarize(trackers) == waiting(501, between(40s, 45s), 1)
+  trackers[1].record(reading(50, 1, 1))
+  expect summarize(trackers) == waiting(500, between(20s, 30s), 0)
+}
+
+test "a tracker may have been restored with other options" {
+  restored = Tracker.restore(draining().save("p"), "p", capacity: 3, window: 60s)
+  expect summarize([burst(), restored, empty()]) == waiting(5500, between(20s, 30s), 1)
+}
+
+test "the upper end may come from a queue that isn't furthest behind" {
+  // Its item may have come just after the first reading, and so be the oldest of all.
+  seldom_read = tracker_of([(0, 0, 0), (100, 1, 0)])
+  expect summarize([draining(), seldom_read]) == waiting(501, between(20s, 100s), 0)
+  expect summarize([seldom_read, draining()]) == waiting(501, between(20s, 100s), 1)
+
+  just_started = tracker_of([(30, 1, 0)])
+  expect summarize([draining(), just_started]) == waiting(501, at_least(20s), 0)
+  expect summarize([just_started, draining()]) == waiting(501, at_least(20s), 1)
+}
+
+test "a greater upper end doesn't break a tie" {
+  wider = tracker_of([(0, 0, 0), (40, 1, 0), (60, 1, 0)])
+  expect summarize([draining(), wider]) == waiting(501, between(20s, 60s), 0)
+}
+
+test "backlogs add up exactly, beyond what an Int holds" {
+  longest = tracker_of([(0, Int.max_value(), 0)])
+  expect summarize([longest, longest, longest]).backlog == 27_670_116_110_564_327_421
+}
