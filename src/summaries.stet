@@ -7,3 +7,11 @@ pub data Summary {
   oldest_age: Bounds?,
   furthest_behind: Int?,  // A position in the list of trackers, from 0.
 }
+
+pub Summary is Shown {
+  fn text(self) -> Text {
+    age = @oldest_age else return "empty"
+    position = @furthest_behind else return "empty"
+    "{@backlog} waiting, oldest {age}, queue {position} furthest behind"
+  }
+}

@@ -80,3 +80,19 @@ test "backlogs add up exactly, beyond what an Int holds" {
   longest = tracker_of([(0, Int.max_value(), 0)])
   expect summarize([longest, longest, longest]).backlog == 27_670_116_110_564_327_421
 }
+
+test "a summary prints as one line" {
+  expect "{summarize([burst(), draining(), empty()])}"
+    == "5500 waiting, oldest 20s to 30s, queue 1 furthest behind"
+  expect "{summarize([draining(), burst(), stuck_from_the_start()])}"
+    == "5507 waiting, oldest at least 50s, queue 2 furthest behind"
+
+  longest = tracker_of([(0, Int.max_value(), 0)])
+  expect "{summarize([longest, longest])}"
+    == "18446744073709551614 waiting, oldest at least 0s, queue 0 furthest behind"
+}
+
+test "with nothing waiting, it prints as empty" {
+  expect "{summarize([])}" == "empty"
+  expect "{summarize([empty(), empty()])}" == "empty"
+}
