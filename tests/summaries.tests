@@ -1,5 +1,6 @@
-import backlog { Bounds, Reading, Summary, Tracker, summarize }
+import backlog { Bounds, Summary, Tracker, summarize }
 import ./helpers { between, reading }
+import ./queue { Queue, SmallCapacity, long_run, queue_after }
 
 // Each reading is (seconds, arrivals, departures).
 fn tracker_of(readings: [(Int, Int, Int)]) -> Tracker {
@@ -95,4 +96,57 @@ test "a summary prints as one line" {
 test "with nothing waiting, it prints as empty" {
   expect "{summarize([])}" == "empty"
   expect "{summarize([empty(), empty()])}" == "empty"
+}
+
+// A real queue, and a tracker whose latest reading is of the queue as it stands.
+data Partition { queue: Queue, tracker: Tracker }
+
+// Partitions stop at different times, and have different options. Some start with items waiting.
+fn partition(seed: Int, capacity: SmallCapacity) -> Partition {
+  var queue = queue_after([:arrive(seed.floor_mod(3))])
+  var tracker = Tracker.new(queue.reading(), capacity, capacity * 1s)
+  for step in long_run(seed) {
+    queue.apply(step)
+    if step is :read { tracker.record(queue.reading()) }
+  }
+
+  tracker.record(queue.reading())
+  Partition { queue, tracker }
+}
+
+test "a summary is true of the real queues" (runs: List<(Int, SmallCapacity)>) {
+  partitions = runs.map(((seed, capacity)) => partition(seed, capacity))
+  summary = summarize(partitions.map(each => each.tracker))
+  ages = partitions.flat_map(each => each.queue.ages())
+  expect summary.backlog == ages.size
+  if ages.max() is some(oldest) {
+    expect summary.oldest_age is some(bounds) and bounds.contains(oldest)
+  } else {
+    expect summary.oldest_age is none
+  }
+
+  lower_ends = partitions.map(each => each.tracker.oldest_age()?.at_least)
+  greatest = lower_ends.filter_map(end => end).max()
+  expect summary.furthest_behind == if greatest is none { none } else { lower_ends.find(greatest) }
+}
+
+test "one tracker's summary is its own backlog and oldest age" (
+  seed: Int,
+  capacity: SmallCapacity,
+) {
+  tracker = partition(seed, capacity).tracker
+  summary = summarize([tracker])
+  expect summary.backlog == tracker.backlog() and summary.oldest_age == tracker.oldest_age()
+}
+
+test "an empty queue at the end changes nothing" (runs: List<(Int, SmallCapacity)>) {
+  trackers = runs.map(((seed, capacity)) => partition(seed, capacity).tracker)
+  expect summarize(trackers + [empty()]) == summarize(trackers)
+}
+
+test "asking for a summary changes no tracker" {
+  trackers = [burst(), draining(), empty(), stuck_from_the_start()]
+  before = trackers.map(tracker => tracker.save("topic"))
+  _ = summarize(trackers)
+  expect trackers.map(tracker => tracker.save("topic")) == before
 }
