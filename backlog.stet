@@ -324,8 +324,28 @@ pub fn Tracker.restore(
 // Returns the backlog of all the queues, bounds on the age of the oldest item in any of them, and
 // which is furthest behind. Each tracker counts as of its own latest reading.
 pub fn summarize(trackers: [Tracker]) -> Summary {
+  claim terminates
+  claim result.backlog == total_backlog(trackers)
+  claim (result.backlog == 0) == every tracker in trackers { tracker.backlog() == 0 }
+  claim (result.oldest_age is none) == (result.backlog == 0)
+  claim (result.furthest_behind is none) == (result.backlog == 0)
+  claim if result.oldest_age is some(age) and result.furthest_behind is some(position) {
+    is_greatest_lower_end(trackers, position, age.at_least)
+      and is_greatest_upper_end(trackers, age.at_most)
+  }
+
   var summary = Summary { backlog: 0, oldest_age: none, furthest_behind: none }
   for position, tracker in trackers {
+    invariant summary.backlog == total_backlog(trackers[..position])
+    invariant 0 <= summary.backlog <= position * Int.max_value()
+    invariant (summary.backlog == 0) == every each in trackers[..position] { each.backlog() == 0 }
+    invariant (summary.oldest_age is none) == (summary.backlog == 0)
+    invariant (summary.furthest_behind is none) == (summary.backlog == 0)
+    invariant if summary.oldest_age is some(oldest) and summary.furthest_behind is some(furthest) {
+      is_greatest_lower_end(trackers[..position], furthest, oldest.at_least)
+        and is_greatest_upper_end(trackers[..position], oldest.at_most)
+    }
+
     age = tracker.oldest_age() else continue
     summary.backlog += tracker.backlog()
     if summary.oldest_age is some(oldest) {
@@ -436,5 +456,31 @@ internal spec fn Tracker.resumes(
       @previous is none and @window.length == length and @window.is_fresh_at(@latest)
     } else {
       @previous == before.previous and identical(@window, before.window)
+    }
+}
+
+spec fn total_backlog(trackers: [Tracker]) -> Int {
+  trackers.sum(tracker => tracker.latest.arrivals - tracker.latest.departures)
+}
+
+// Whether `end` is the greatest lower end of any oldest age, and `position` the first to have it.
+spec fn is_greatest_lower_end(trackers: [Tracker], position: Int, end: Duration) -> Bool {
+  0 <= position < trackers.size
+    and trackers[position].oldest_age() is some(own)
+    and own.at_least == end
+    and every index, tracker in trackers {
+      if tracker.oldest_age() is some(age) {
+        if index < position { age.at_least < end } else { age.at_least <= end }
+      }
+    }
+}
+
+// Whether `end` is the greatest upper end of any oldest age, where none is greater than any time.
+spec fn is_greatest_upper_end(trackers: [Tracker], end: Duration?) -> Bool {
+  (any tracker in trackers { tracker.oldest_age() is some(age) and age.at_most == end })
+    and every tracker in trackers {
+      if tracker.oldest_age() is some(age) and end is some(greatest) {
+        age.at_most is some(most) and most <= greatest
+      }
     }
 }
