@@ -1,6 +1,8 @@
 // Laws about the package, most of them about a whole run of readings and restarts. This file is
 // only here for its proofs, and the package's users can't import it.
-import ./backlog { Bounds, Capacity, Reading, Refusal, RestoreError, Tracker, WindowLength }
+import ./backlog {
+  Bounds, Capacity, Reading, Refusal, RestoreError, Tracker, WindowLength, summarize,
+}
 import ./src/forecasts { is_too_slow, outpaced }
 import ./src/saves { change_shows }
 import ./src/truth { Truth, is_causal, is_true_count, is_true_reading, total_wait }
@@ -320,6 +322,49 @@ pub proof fn barely_draining_is_too_slow(tracker: Tracker) {
   claim if tracker.forecast() is :barely_draining and tracker.previous is some(previous) {
     is_too_slow(tracker.window_start(), tracker.latest) or is_too_slow(previous, tracker.latest)
   }
+}
+
+// A summary never hides an old item, or makes one up. `ages` has the true age of each queue's
+// oldest item, which by `ages_are_true` is within its tracker's bounds, and `oldest` is the queue
+// whose item is really the oldest of all. That needn't be the one that the summary names.
+pub proof fn summary_age_is_true(trackers: [Tracker], ages: [Duration], oldest: Int) {
+  require ages.size == trackers.size, 0 <= oldest < trackers.size, trackers[oldest].backlog() > 0
+  require every position, tracker in trackers {
+    if tracker.oldest_age() is some(bounds) {
+      holds(bounds, ages[position]) and ages[position] <= ages[oldest]
+    }
+  }
+
+  claim summarize(trackers).oldest_age is some(bounds) and holds(bounds, ages[oldest])
+}
+
+// A summary's range is no wider than the widest of its trackers', and only lacks an upper end if
+// one of theirs does.
+pub proof fn summary_is_narrow(trackers: [Tracker], width: Int) {
+  spec summary = summarize(trackers)
+  claim if summary.oldest_age is some(bounds) and not is_within(bounds, width) {
+    any tracker in trackers {
+      tracker.oldest_age() is some(own) and not is_within(own, width)
+    }
+  }
+
+  claim if summary.oldest_age is some(bounds) and bounds.at_most is none {
+    any tracker in trackers { tracker.oldest_age() is some(own) and own.at_most is none }
+  }
+}
+
+pub proof fn one_tracker_is_its_own_summary(tracker: Tracker) {
+  claim summarize([tracker]).backlog == tracker.backlog()
+  claim summarize([tracker]).oldest_age == tracker.oldest_age()
+}
+
+pub proof fn an_empty_queue_changes_no_summary(
+  trackers: [Tracker],
+  longer: [Tracker],
+  empty: Tracker,
+) {
+  require empty.backlog() == 0, identical(longer, trackers + [empty])
+  claim summarize(longer) == summarize(trackers)
 }
 
 spec fn widest(run: Run) -> Int {
