@@ -29,4 +29,3 @@ None.
 - Bounds include both ends. A mean's are rounded outward to a microsecond, and a clearing time is rounded up.
 - Damage is reported before the name is looked at, and the saved capacity is checked before a new one is applied. So a new option never makes a bad save readable.
 - Names are compared byte for byte, with no folding of case, spaces or accents.
-- A summary's age has the greatest lower end and the greatest upper end of its queues' oldest ages. So its upper end, or the lack of one, may come from a queue other than the one that's furthest behind, whose own bounds could miss the oldest item (rule 14).

@@ -41,6 +41,7 @@ Every answer is as of the latest reading, which is `tracker.latest`.
 | `window_start()`, `checkpoint_count()` | The reading that the window is measured from, and how many checkpoints are kept. |
 | `save(name)` | The tracker as bytes, under any name that you give its queue. It never fails, and changes nothing. |
 | `Tracker.restore(saved, name, capacity: none, window: none)` | The tracker that was saved, with its saved options unless you give new ones. It fails with a `RestoreError`. |
+| `summarize(trackers)` | One `Summary` of a list of trackers: their `backlog`, their `oldest_age`, and which is `furthest_behind`. It never fails, and changes nothing. |
 
 **Bounds** have an `at_least` and an `at_most`. There's no `at_most` if the answer depends on an item that was already waiting at the first reading. If you know a time when nothing had arrived yet, make that the first reading, with totals of 0.
 
@@ -115,6 +116,37 @@ fn main() -> u8 {
 
 The rules that a save has to keep are the claims under the types Tracker, Curve, Window and Waits. Stet counts these among your program's saved types, so run `stet accept` before you release it.
 
+## One summary for a topic
+Give each of a topic's partitions its own tracker, and `summarize` makes one line of them all.
+
+```stet
+import you/backlog { Reading, Tracker, summarize }
+
+fn main() {
+  start = Clock.now()
+  var partitions = List.filled(3, Tracker.new(Reading { at: start, arrivals: 0, departures: 0 }))
+  Console.print("{summarize(partitions)}")  // empty
+
+  partitions[0].record(Reading { at: start + 25s, arrivals: 0, departures: 0 })
+  partitions[0].record(Reading { at: start + 30s, arrivals: 5000, departures: 0 })
+  partitions[1].record(Reading { at: start + 10s, arrivals: 900, departures: 0 })
+  partitions[1].record(Reading { at: start + 30s, arrivals: 1100, departures: 600 })
+
+  summary = summarize(partitions)
+  Console.print("{summary}")  // 5500 waiting, oldest 20s to 30s, queue 1 furthest behind
+}
+```
+
+| Field | What it holds |
+|-|-|
+| `backlog` | The sum of the backlogs. It's an `i128`, since an Int might not hold it. |
+| `oldest_age` | `Bounds` on the age of the oldest item in any of the queues, or none if nothing is waiting. |
+| `furthest_behind` | The position in the list, from 0, of the queue whose oldest age has the greatest lower end, or none if nothing is waiting. A tie goes to the first. |
+
+The age has the greatest lower end and the greatest upper end of any queue's, and no upper end if one of them has none. So it can be wider than that of the queue that's furthest behind. If one queue's is 20s to 30s and another's is 0s to 45s, the first is furthest behind, but the oldest item may be in either, and the summary says 20s to 45s.
+
+Each tracker counts as of its own latest reading, so one that's no longer being read stops aging, and the summary doesn't show that. Trackers may have different options or have been restored, and one that's listed twice counts twice.
+
 ## What's proved
 These hold for any capacity and window that are in range. The laws about a whole run are in proved.stet, and cover any number of saves, restores and changes of options between its readings.
 - **Readings.** The backlog is exactly arrivals minus departures, and is never negative. A reading is refused just when the table above says, and then changes nothing.
@@ -126,7 +158,8 @@ These hold for any capacity and window that are in range. The laws about a whole
 - **What's kept is bounded.** After any call, a tracker holds at most `capacity` checkpoints, and at most nine readings with their sums and low points for the window. The proof counts those, and not bytes.
 - **Restoring.** Every save opens under its own name. With its options unchanged, the tracker is identical to the one that was saved, so it gives the same answers, refusals and saves from then on. Under any other name it's the wrong queue, and the reason gives the saved name. With any one byte changed it's unreadable, whatever the name.
 - **New options.** They leave the latest reading and the oldest item's bounds as they were. A capacity keeps as many checkpoints as fit, and if they all do, every age keeps its bounds. The same window keeps the typical wait and the forecast, and a different one starts at the latest reading, with no previous reading and no typical wait.
-- **No call panics,** whatever bytes a tracker was restored from, and `record`, `save` and `restore` always end.
+- **Summaries.** The backlog is the exact sum, and the age and the position are as "One summary for a topic" says. If each tracker's oldest age is true, the true age of the oldest item of all lies within the summary's bounds. Those are no wider than the widest of the trackers', and only lack an upper end if one of theirs does. A list of one tracker gives its own backlog and oldest age, and an empty queue at the end of the list changes nothing. The compiler only lets `summarize` read the trackers.
+- **No call panics,** whatever bytes a tracker was restored from, and `record`, `save`, `restore` and `summarize` always end.
 
 ## What's only tested
 - The defaults of 256 checkpoints and 5 minutes.
@@ -135,7 +168,7 @@ These hold for any capacity and window that are in range. The laws about a whole
 - How many bytes a save takes, that they're laid out as above, and that a stored save of version 1 still opens.
 - That until a checkpoint is thinned, the typical wait's bounds are exactly the means of each item's. This is checked against a simulated queue that remembers every item, as are the ages and the forecast.
 - The advice on readings under "Batches".
-- Which `Refusal` is given, `Bounds.contains`, and how answers and reasons print.
-- That the two examples above do what they say, and that `stet add` warns of no loop or panic (test/new_user.sh).
+- Which `Refusal` is given, `Bounds.contains`, and how answers, summaries and reasons print.
+- That the three examples above do what they say, and that `stet add` warns of no loop or panic (test/new_user.sh).
 
-Speed is only measured by hand, with test/long_run.stet and test/large_save.stet. A million checkpoints are saved and restored in a twentieth of a second, or in two seconds if nearly all have to be dropped. No rule is left to a check at run time, except that a tracker's rules are checked on every save that's read, and that a capacity under 3, or a window that isn't positive, panics in the caller.
+Speed is only measured by hand, with test/long_run.stet, test/large_save.stet and test/large_topic.stet. A million checkpoints are saved and restored in a twentieth of a second, or in two seconds if nearly all have to be dropped. A million trackers are summarized in a fortieth of a second. No rule is left to a check at run time, except that a tracker's rules are checked on every save that's read, and that a capacity under 3, or a window that isn't positive, panics in the caller.

@@ -16,11 +16,13 @@ example() {
     "$package/README.md" > src/main.stet
 }
 
-# Each line of the first example that prints ends with a comment that says what.
-example 1
-sed -n 's|.*Console\.print.*  // ||p' src/main.stet > expected.txt
-stet run > printed.txt
-diff expected.txt printed.txt
+# In the first and third examples, each line that prints ends with a comment that says what.
+for number in 1 3; do
+  example $number
+  sed -n 's|.*Console\.print.*  // ||p' src/main.stet > expected.txt
+  stet run > printed.txt
+  diff expected.txt printed.txt
+done
 
 # The second is a check that exits. Its next run has to remember when the first items came.
 example 2
