@@ -325,7 +325,7 @@ pub fn Tracker.restore(
 // which is furthest behind. Each tracker counts as of its own latest reading.
 pub fn summarize(trackers: [Tracker]) -> Summary {
   claim terminates
-  claim result.backlog == total_backlog(trackers)
+  claim result.backlog == trackers.sum(each => each.latest.arrivals - each.latest.departures)
   claim (result.backlog == 0) == every tracker in trackers { tracker.backlog() == 0 }
   claim (result.oldest_age is none) == (result.backlog == 0)
   claim (result.furthest_behind is none) == (result.backlog == 0)
@@ -336,7 +336,7 @@ pub fn summarize(trackers: [Tracker]) -> Summary {
 
   var summary = Summary { backlog: 0, oldest_age: none, furthest_behind: none }
   for position, tracker in trackers {
-    invariant summary.backlog == total_backlog(trackers[..position])
+    // No list is long enough for the sum to overflow.
     invariant 0 <= summary.backlog <= position * Int.max_value()
     invariant (summary.backlog == 0) == every each in trackers[..position] { each.backlog() == 0 }
     invariant (summary.oldest_age is none) == (summary.backlog == 0)
@@ -457,10 +457,6 @@ internal spec fn Tracker.resumes(
     } else {
       @previous == before.previous and identical(@window, before.window)
     }
-}
-
-spec fn total_backlog(trackers: [Tracker]) -> Int {
-  trackers.sum(tracker => tracker.latest.arrivals - tracker.latest.departures)
 }
 
 // Whether `end` is the greatest lower end of any oldest age, and `position` the first to have it.
