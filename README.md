@@ -169,6 +169,6 @@ These hold for any capacity and window that are in range. The laws about a whole
 - That until a checkpoint is thinned, the typical wait's bounds are exactly the means of each item's. This is checked against a simulated queue that remembers every item, as are the ages and the forecast.
 - The advice on readings under "Batches".
 - Which `Refusal` is given, `Bounds.contains`, and how answers, summaries and reasons print.
-- That the three examples above do what they say, and that `stet add` warns of no loop or panic (test/new_user.sh).
+- That the three examples above do what they say, and that `stet add` warns of no loop or panic (slow/new_user.sh, which is run by hand).
 
 Speed is only measured by hand, with test/long_run.stet, test/large_save.stet and test/large_topic.stet. A million checkpoints are saved and restored in a twentieth of a second, or in two seconds if nearly all have to be dropped. A million trackers are summarized in a fortieth of a second. No rule is left to a check at run time, except that a tracker's rules are checked on every save that's read, and that a capacity under 3, or a window that isn't positive, panics in the caller.

@@ -1,5 +1,6 @@
 #!/bin/sh
 # Does what a new user would: adds the package to an empty project, and runs the README's examples.
+# Run it by hand from the project's top. After a change, `stet add` takes about two minutes.
 set -eu
 
 package=$PWD
