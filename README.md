@@ -148,17 +148,19 @@ The age has the greatest lower end and the greatest upper end of any queue's, an
 Each tracker counts as of its own latest reading, so one that's no longer being read stops aging, and the summary doesn't show that. Trackers may have different options or have been restored, and one that's listed twice counts twice.
 
 ## What's proved
-These hold for any capacity and window that are in range. The laws about a whole run are in proved.stet, and cover any number of saves, restores and changes of options between its readings.
-- **Readings.** The backlog is exactly arrivals minus departures, and is never negative. A reading is refused just when the table above says, and then changes nothing.
-- **The bounds are true.** For any run of true readings, the true age of the oldest item, and of every other, lies within its bounds. So does the true mean wait of the items that have left since `window_start()`. That your readings are true is assumed.
+These hold for any capacity of 3 or more and any positive window, through any number of saves, restores and changes of options. Most of the claims are in backlog.stet and proved.stet.
+
+Where an answer is called true, that's as of its tracker's latest reading, however long ago that was. It assumes that items leave in the order they came, that each reading's time and totals are exact, and that no save was forged.
+- **Readings.** The backlog is exactly arrivals minus departures, and is never negative. A reading is refused just when the table under "Calls" says, and then changes nothing.
+- **The bounds are true.** The true age of the oldest item, and of every other, lies within its bounds. So does the true mean wait of the items that have left since `window_start()`.
 - **The bounds are narrow.** Ages and the typical wait keep to the widths under "Thinning". An `at_most` is missing just when the answer depends on an item that was waiting at the first reading.
-- **Thinning only happens when it has to.** Until then, each item's bounds are those of the two readings that it arrived between. A reading never widens the range of the item that's oldest after it, though that range may have been widened while the item was further back.
-- **The window moves on.** It starts at the first reading, or the latest one when `window` was last changed, or at a later one that's at least `window` old. It never reaches back further than `window`, an eighth of that, and the longest gap between readings.
-- **The forecast.** A clearing time is offered only if more items left than arrived since `window_start()`, since the previous reading, and since each reading between them. Of readings that share a time, the last stands for them all. If they did and items are waiting, `soonest` and `latest` are the times at the two paces, rounded up to a microsecond, or else it's `:barely_draining` because one of them is too long for a Duration. The other answers are given just when "The forecast" says.
-- **What's kept is bounded.** After any call, a tracker holds at most `capacity` checkpoints, and at most nine readings with their sums and low points for the window. The proof counts those, and not bytes.
+- **Only a full tracker thins.** Until it does, each item's bounds come from the two readings that it arrived between. Thinning never widens the oldest item's range, though it may have done while that item was further back.
+- **The window moves on.** It starts at a reading that's at least `window` old, unless it's still where it began: at the first reading, or where `window` was last changed. It never reaches back further than `window`, plus an eighth of that, plus the longest gap between readings.
+- **The forecast.** A clearing time is offered just when items are waiting, time has passed, and the backlog is lower than at `window_start()` and at each reading in between. A time that's too long is `:barely_draining` instead. Of readings that share a time, only the last counts, and what happened between readings isn't seen (see "Batches"). `soonest` and `latest` are the times at the two paces, rounded up to a microsecond. The other answers are given just when "The forecast" says.
+- **What's kept is bounded.** After any call, a tracker holds at most `capacity` checkpoints, and at most nine records for its window. The proof counts those, and not bytes.
 - **Restoring.** Every save opens under its own name. With its options unchanged, the tracker is identical to the one that was saved, so it gives the same answers, refusals and saves from then on. Under any other name it's the wrong queue, and the reason gives the saved name. With any one byte changed it's unreadable, whatever the name.
-- **New options.** They leave the latest reading and the oldest item's bounds as they were. A capacity keeps as many checkpoints as fit, and if they all do, every age keeps its bounds. The same window keeps the typical wait and the forecast, and a different one starts at the latest reading, with no previous reading and no typical wait.
-- **Summaries.** The backlog is the exact sum, and the age and the position are as "One summary for a topic" says. If each tracker's oldest age is true, the true age of the oldest item of all lies within the summary's bounds. Those are no wider than the widest of the trackers', and only lack an upper end if one of theirs does. A list of one tracker gives its own backlog and oldest age, and an empty queue at the end of the list changes nothing. The compiler only lets `summarize` read the trackers.
+- **New options.** They leave the latest reading and the oldest item's bounds as they were. A new capacity keeps as many checkpoints as fit, and if they all do, every age keeps its bounds. If the window is unchanged, so are the typical wait and the forecast. A different window starts at the latest reading, with no previous reading and no typical wait.
+- **Summaries.** The backlog is the exact sum, and the age and the position are as "One summary for a topic" says. The true age of the oldest item of all lies within the summary's bounds, though that item may not be in the queue that's named. The bounds are no wider than the widest of the trackers', and only lack an upper end if one of theirs does. A list of one tracker gives its own backlog and oldest age, and an empty queue at the end of the list changes nothing. The compiler only lets `summarize` read the trackers.
 - **No call panics,** whatever bytes a tracker was restored from, and `record`, `save`, `restore` and `summarize` always end.
 
 ## What's only tested
