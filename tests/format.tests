@@ -1,5 +1,5 @@
 // What `restore` makes of bytes that this release's `save` didn't write.
-import backlog { Reading, Tracker }
+import backlog { Bounds, Reading, Tracker }
 import bytes { Bytes }
 import codec
 import crc
@@ -15,9 +15,36 @@ const version_one = [
   "f37e",
 ]
 
+fn from_hex(lines: [Str]) -> List<u8> { codec.from_hex(lines.join("")) else panic("it isn't hex") }
+
 test "a save of version 1 opens" {
-  saved = codec.from_hex(version_one.join("")) else panic("it isn't hex")
-  expect Tracker.restore(saved, "orders").save("orders") == save_a()
+  expect Tracker.restore(from_hex(version_one), "orders").save("orders") == save_a()
+}
+
+// The save of (0, 5, 0), (10, 5, 2), as that release wrote it, with none for `at_most`.
+const with_none = [
+  "424b4c470182df30cd7b466f72646572738536037311af162c9f91a583bd07ad4295b7021a8096980583bd07ad42",
+  "95b700000582c5b55fe11b00a3e111a1031a116746c579058399390ccb45e4e0000283bd07ad4295b7000005a202",
+  "ad4295b700051a8096980519000128ec5a02",
+]
+
+// The same, from a program that leaves `at_most` out.
+const with_field_left_out = [
+  "424b4c470182df30cd7b466f72646572738536037311af162c9f91a583bd07ad4295b7021a8096980583bd07ad42",
+  "95b700000582c5b55fe11b00a3e111a1031a116746c57905820ccb45e4000283bd07ad4295b7000005a202ad4295",
+  "b700051a80969805190001ddf52d43",
+]
+
+test "a sum of waits with no upper end opens with none, whether that's written or left out" {
+  restored = Tracker.restore(from_hex(each(with_none, with_field_left_out)), "orders")
+  expect restored.backlog() == 3
+  expect restored.oldest_age() == Bounds { at_least: 10s, at_most: none }
+  expect restored.typical_wait() == Bounds { at_least: 0s, at_most: none }
+
+  var tracker = Tracker.new(reading(0, 5, 0))
+  tracker.record(reading(10, 5, 2))
+  expect tracker.save("orders") == from_hex(with_none)
+  expect restored.save("orders") == from_hex(with_none)
 }
 
 test "a save that's cut short or lengthened is unreadable" {
