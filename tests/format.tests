@@ -1,9 +1,11 @@
 // What `restore` makes of bytes that this release's `save` didn't write.
 import backlog { Bounds, Reading, Tracker }
-import bytes { Bytes }
+import bytes { Bytes, Tree }
 import codec
 import crc
+import random
 import ./helpers { reading, save_a }
+import ./queue { SmallCapacity, long_run, queue_after }
 
 // Save A, as the first release that could save wrote it. It has to open for good.
 const version_one = [
@@ -198,4 +200,63 @@ test "a forgery that opens is a tracker that works" {
   }
 
   expect opened > 0
+}
+
+// Writes a value's first byte, and its number if that doesn't fit in there.
+fn head(kind: u8, number: Int) -> List<u8> {
+  if number < 24 { return [kind + u8(number)] }
+  var digits = copy u64(number).le_bytes()[..]
+  while digits.last() == 0 { _ = digits.pop() }
+  concat([[kind + 23 + u8(digits.size)], digits])
+}
+
+// Writes a value as another program might, with only the fields whose names pass a test.
+fn written(value: Tree, keeps: fn(u16) -> Bool) -> List<u8> {
+  match value {
+    :absent => [224]
+    :int(number) => head(0, number)
+    :raw(text) => head(64, text.size) + text
+    :list(items) => head(96, items.size) + items.flat_map(item => written(item, keeps))
+    :record(fields) => {
+      kept = fields.filter(field => keeps(field.0))
+      head(128, kept.size)
+        + kept.flat_map(field => copy field.0.le_bytes()[..])
+        + kept.flat_map(field => written(field.1, keeps))
+    }
+    else => panic("a save has no such value")
+  }
+}
+
+fn rewritten(saved: [u8], keeps: fn(u16) -> Bool) -> List<u8> {
+  save = Tree.read(saved[5..saved.size - 4]) else panic("it isn't in the binary format")
+  with_checksum(concat([saved[..5], written(save, keeps)]))
+}
+
+expect Tracker.restore(rewritten(save_a(), _ => true), "orders").save("orders") == save_a()
+
+test "whichever fields a true save leaves out, it opens with true bounds or is unreadable" (
+  seed: Int,
+  capacity: SmallCapacity,
+  window: u8,
+) {
+  var queue = queue_after([:arrive(seed.floor_mod(10)), :wait(9)]), rng = random.new(seed)
+  var tracker = Tracker.new(queue.reading(), capacity, (Int(window) + 1) * 250ms)
+  for step in long_run(seed) {
+    queue.apply(step)
+    if step is not :read { continue }
+    tracker.record(queue.reading())
+
+    // The run carries on from each save that opens, since a loss may only show in a later answer.
+    saved = rewritten(tracker.save("orders"), _ => rng.below(50) > 0)
+    tracker = Tracker.restore(saved, "orders") catch :unreadable { copy tracker }
+    expect tracker.latest == queue.reading()
+    for place, age in queue.ages() {
+      expect tracker.age_at(place) is some(bounds) and bounds.contains(age)
+    }
+
+    waits = queue.waits()[tracker.window_start().departures..]
+    expect (tracker.typical_wait() is none) == waits.is_empty()
+    bounds = tracker.typical_wait() else continue
+    expect bounds.contains(waits.sum(wait => wait.micros()) / waits.size * 1us)
+  }
 }
