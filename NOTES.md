@@ -15,7 +15,7 @@ None.
 9. With its options unchanged, a restored tracker can't be told from one that never stopped: it gives the same answers, refusals and saves, after any later readings.
 10. True ages and the true typical wait stay within their bounds, through any number of saves, restores and changes of options.
 11. No bytes whatever make the caller crash or hang, either on restoring or in any later call.
-12. A save that's damaged, or is of another queue, is refused. One that an earlier release wrote still opens.
+12. A save that's damaged, or is of another queue, is refused. One that an earlier release wrote still opens. One that another program wrote from true readings, as README.md describes it, either opens with true bounds or is refused.
 13. A summary never fails. Its backlog is the exact sum of its trackers' backlogs, however large.
 14. The true age of the oldest item in any of a summary's queues, each as of its own latest reading, lies within the summary's bounds. They're no wider than the widest of its trackers' oldest ages, and only lack an upper end if one of those does.
 15. The queue that's furthest behind has items waiting, and is the first of those whose oldest age has the greatest lower end.

@@ -112,7 +112,9 @@ fn main() -> u8 {
 | Checkpoint | The `at` and `arrivals` of a reading. |
 | Window | `length`, in microseconds, and `marks`, a list of one to nine Marks, oldest first. The window starts at the first. |
 | Mark | `reading` is a Reading. `lowest_backlog` is the window's low point from then on, before the latest reading's time. `waits_since` is the Waits of the items that have left since. |
-| Waits | The `count` of items, and bounds on the sum of their waits in microseconds: `at_least`, and `at_most` or none. Those two have 128 bits. |
+| Waits | The `count` of items, and bounds on the sum of their waits in microseconds: `at_least`, and `at_most` or none. Those two have 128 bits (`stet doc BYTES.values`). |
+
+`save` writes every field. In a save from another program, a `previous` or an `at_most` that's left out is none, and a Waits's `count` or `at_least` is 0. So without `at_most`, the typical wait has no upper end while the window starts at that mark. A save that leaves out any other field is unreadable, and so is one that breaks a tracker's rules with those values.
 
 The rules that a save has to keep are the claims under the types Tracker, Curve, Window and Waits. Stet counts these among your program's saved types, so run `stet accept` before you release it.
 
@@ -150,7 +152,7 @@ Each tracker counts as of its own latest reading, so one that's no longer being 
 ## What's proved
 These hold for any capacity of 3 or more and any positive window, through any number of saves, restores and changes of options. Most of the claims are in backlog.stet and proved.stet.
 
-Where an answer is called true, that's as of its tracker's latest reading, however long ago that was. It assumes that items leave in the order they came, that each reading's time and totals are exact, and that no save was forged.
+Where an answer is called true, that's as of its tracker's latest reading, however long ago that was. It assumes that items leave in the order they came, that each reading's time and totals are exact, and that each save is one that `save` wrote.
 - **Readings.** The backlog is exactly arrivals minus departures, and is never negative. A reading is refused just when the table under "Calls" says, and then changes nothing.
 - **The bounds are true.** The true age of the oldest item, and of every other, lies within its bounds. So does the true mean wait of the items that have left since `window_start()`.
 - **The bounds are narrow.** Ages and the typical wait keep to the widths under "Thinning". An `at_most` is missing just when the answer depends on an item that was waiting at the first reading.
@@ -167,6 +169,7 @@ Where an answer is called true, that's as of its tracker's latest reading, howev
 - The defaults of 256 checkpoints and 5 minutes.
 - Which checkpoint is thinned. That it has the lowest cost of those that may go is proved, but that the cost follows the rule under "Thinning" is only tested. So is that a smaller capacity drops the same ones as thinning one at a time.
 - That a save is unreadable if it's cut short, lengthened, of an unknown version or against a tracker's rules.
+- What becomes of a save that leaves out a field, and that its bounds are still true if it opens.
 - How many bytes a save takes, that they're laid out as above, and that a stored save of version 1 still opens.
 - That until a checkpoint is thinned, the typical wait's bounds are exactly the means of each item's. This is checked against a simulated queue that remembers every item, as are the ages and the forecast.
 - The advice on readings under "Batches".

@@ -11,14 +11,15 @@ import ./truth {
 const longest_wait = 1 << 60
 
 // Bounds on the sum of the waits of `count` items, in microseconds. As in Bounds, there's no
-// `at_most` if one of those items has no earliest time of arrival.
-pub type Waits { pub readonly count: Int = 0, at_least: i128 = 0, at_most: i128? = 0 }
+// `at_most` if one of those items has no earliest time of arrival. A save that leaves out a field
+// is read with its default, so a bound's default has to be true of any items.
+pub type Waits { pub readonly count: Int = 0, at_least: i128 = 0, at_most: i128? = none }
   claim 0 <= @at_least <= @count * longest_wait
   claim if @at_most is some(most) { @at_least <= most <= @count * longest_wait }
 
 pub Waits is Bytes
 
-pub fn no_waits() -> Waits { Waits {} }
+pub fn no_waits() -> Waits { Waits { count: 0, at_least: 0, at_most: 0 } }
 
 // Bounds the waits of the items that left between two readings. The curve has to reach `now`.
 pub fn between(previous: Reading, now: Reading, curve: Curve) -> Waits {

@@ -4,7 +4,7 @@ import bytes { Bytes, Tree }
 import codec
 import crc
 import random
-import ./helpers { reading, save_a }
+import ./helpers { between, reading, save_a }
 import ./queue { SmallCapacity, long_run, queue_after }
 
 // Save A, as the first release that could save wrote it. It has to open for good.
@@ -233,6 +233,34 @@ fn rewritten(saved: [u8], keeps: fn(u16) -> Bool) -> List<u8> {
 }
 
 expect Tracker.restore(rewritten(save_a(), _ => true), "orders").save("orders") == save_a()
+
+// Returns save A without any of the fields that have this name.
+fn a_without(name: Str) -> List<u8> {
+  rewritten(save_a(), field => field != bytes.number_of_name(name))
+}
+
+test "a sum of waits that leaves out one of its bounds keeps the other" {
+  expect Tracker.restore(a_without("at_most"), "orders").typical_wait()
+    == Bounds { at_least: 5s, at_most: none }
+  expect Tracker.restore(a_without("at_least"), "orders").typical_wait() == between(0s, 25s)
+}
+
+test "a save can only leave out `previous` if it's none, and `count` if it's 0" {
+  name = each("previous", "count")
+  expect Tracker.restore(a_without(name), "orders") fails :unreadable
+
+  fresh = Tracker.new(reading(0, 5, 0)).save("orders")
+  saved = rewritten(fresh, field => field != bytes.number_of_name(name))
+  expect Tracker.restore(saved, "orders").save("orders") == fresh
+}
+
+test "a save that leaves out any other field is unreadable" {
+  of_save = "name tracker latest capacity curve window length marks"
+  of_marks = "reading at arrivals departures lowest_backlog waits_since"
+  for name in "{of_save} {of_marks}".words() {
+    expect Tracker.restore(a_without(name), "orders") fails :unreadable
+  }
+}
 
 test "whichever fields a true save leaves out, it opens with true bounds or is unreadable" (
   seed: Int,
