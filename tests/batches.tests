@@ -1,6 +1,6 @@
 // What README.md says about the forecast for a consumer that works in batches.
-import backlog { Forecast, Tracker }
-import ./helpers { reading }
+import backlog { Forecast, Reading, Tracker }
+import ./helpers { clears_in, reading }
 
 type Positive = Int where 1 <= it <= 200
 
@@ -51,6 +51,75 @@ test "a forecast is steady if the backlog falls by a batch, on average, between 
     expect forecast is :clears_in(_)
       or (forecast is :barely_draining and gaps.sum() > 1_000_000_000)
   }
+}
+
+// A `batch` of items moves each `period`. At time 0, it's `phase` since the last one.
+data Flow { batch: Int, period: Duration, phase: Duration = 0s }
+
+fn Flow.total_by(self, time: Duration) -> Int {
+  (time + @phase).micros() / @period.micros() * @batch
+}
+
+// A regular queue, with `waiting` items in it at time 0.
+data Schedule { waiting: Int, arriving: Flow, leaving: Flow }
+
+fn Schedule.reading_at(self, time: Duration) -> Reading {
+  Reading {
+    at: Moment.epoch() + time,
+    arrivals: @waiting + @arriving.total_by(time),
+    departures: @leaving.total_by(time),
+  }
+}
+
+// Returns the forecast at each of `count` readings after the one at time 0.
+fn Schedule.forecasts(self, gap: Duration, count: Int, window: Duration = 5m) -> List<Forecast> {
+  var tracker = Tracker.new(@reading_at(0s), window: window), results = List<Forecast>()
+  for number in 1..=count {
+    tracker.record(@reading_at(gap * number))
+    results.push(tracker.forecast())
+  }
+
+  results
+}
+
+// Returns the shortest gap between readings that README.md says keeps the forecast steady.
+fn Schedule.advised_gap(self) -> Duration {
+  fall = @leaving.batch
+
+  // The backlog falls by `net` in the product of the two periods.
+  (period_in, period_out) = (@arriving.period.micros(), @leaving.period.micros())
+  net = @leaving.batch * period_in - @arriving.batch * period_out
+  micros = (fall * period_in).mul_div(period_out, net, :ceiling) else panic("it's too long")
+  micros * 1us
+}
+
+test "readings every 15s are too close for a slow queue, and the advised gap is steady" {
+  var slow = Schedule {
+    waiting: 100,
+    arriving: Flow { batch: 1, period: 45s },
+    leaving: Flow { batch: 1, period: 10s },
+  }
+
+  expect slow.forecasts(15s, 4)[1..]
+    == [clears_in(727.5s, 970s), Forecast.not_draining, clears_in(712.5s, 1140s)]
+  expect slow.advised_gap() > 15s
+
+  slow.waiting = 10_000
+  gap = slow.advised_gap().micros().ceil_div(1_000_000) * 1s
+  expect slow.forecasts(gap, 600).all(each => each is :clears_in(_))
+}
+
+test "a gap in which the backlog falls by just over a batch of departures can be too short" {
+  slow = Schedule {
+    waiting: 10_000,
+    arriving: Flow { batch: 1, period: 7s },
+    leaving: Flow { batch: 7, period: 40s },
+  }
+
+  expect slow.reading_at(239s * 160) == reading(38_240, 15_462, 6692)
+  expect slow.reading_at(239s * 161) == reading(38_479, 15_497, 6727)
+  expect slow.forecasts(239s, 161).last() == :not_draining
+  expect slow.advised_gap() > 239s
 }
 
 test "a consumer that falls further behind with every batch gets no clearing time" {
