@@ -122,6 +122,42 @@ test "a gap in which the backlog falls by just over a batch of departures can be
   expect slow.advised_gap() > 239s
 }
 
+// One side of a queue, in ticks. A batch of 1 is an item that moves by itself.
+data Side { batch: u8, period: Positive, phase: u8 }
+
+fn Side.flow(self, tick: Duration) -> Flow {
+  Flow { batch: @batch, period: tick * @period, phase: tick * (@phase % @period) }
+}
+
+test "readings at the advised gap or more each give a time, at any regular rates" (
+  one: Side,
+  other: Side,
+  delays: List<u8>,
+  window: Positive,
+) {
+  // The faster side is the consumer.
+  tick = each(1ms, 1s, 1m)
+  lead = Int(one.batch) * other.period - Int(other.batch) * one.period
+  if lead == 0 { return }
+  (slower, faster) = if lead > 0 { (other, one) } else { (one, other) }
+  var queue = Schedule { waiting: 0, arriving: slower.flow(tick), leaving: faster.flow(tick) }
+
+  // Most gaps are the shortest that's advised, and the backlog outlasts them all.
+  gaps = (List.filled(50, u8(0)) + delays).map(delay => queue.advised_gap() + tick * Int(delay))
+  queue.waiting = queue.leaving.total_by(gaps.sum(gap => gap.micros()) * 1us) + 1
+
+  var time = 0s, tracker = Tracker.new(queue.reading_at(0s), window: window * 10s)
+  for gap in gaps {
+    time += gap
+    tracker.record(queue.reading_at(time))
+
+    // If it only fell by one in a long gap, the end may be further off than a Duration holds.
+    may_be_too_long = i128(tracker.backlog()) * (gap + tick * 255).micros() > 1 << 60
+    expect tracker.forecast() is :clears_in(_)
+      or (tracker.forecast() is :barely_draining and may_be_too_long)
+  }
+}
+
 test "a consumer that falls further behind with every batch gets no clearing time" {
   // Each 30s brings 3,000 items and takes away 2,900.
   gap = each(1, 7, 10, 15, 45)
