@@ -22,6 +22,7 @@ None.
 16. A summary of one tracker gives that tracker's own backlog and oldest age.
 17. Adding an empty queue to the end of the list never changes a summary.
 18. Asking for a summary changes no tracker.
+19. A user who follows README.md's advice under "Batches" gets what it promises.
 
 ## Other rules
 - Readings may share a time. "The previous reading" is the last one with an earlier time, so repeating a reading doesn't change the forecast. The window's low point is taken from the reading that it starts at, and from the last one of each earlier time.

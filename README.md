@@ -47,7 +47,9 @@ Every answer is as of the latest reading, which is `tracker.latest`.
 
 **The forecast** gives the time that's left at two paces: over the window, and since the previous reading. It isn't a bound, since the pace can change. A time is only given while the backlog is lower than at every earlier reading in the window. In place of one it may be `:empty`, `:too_early` (no time has passed), `:not_draining` (the backlog hasn't fallen since the previous reading), `:just_turned` (it has, but it was this low or lower earlier in the window) or `:barely_draining` (over 36,000 years).
 
-**Batches.** If your consumer works in batches, a reading only gives a time if the batches since the previous one outweigh the arrivals. So the forecast can come and go even when readings are rarer than batches. With 100 arrivals a second, a batch of 3,600 every 30s and a reading every 45s, every other gap holds 4,500 arrivals and only one batch. If arrivals and batches are regular, it stays steady once readings are far enough apart for the backlog to fall by a whole batch, on average, between them. In that example it falls by 20 a second, so take them at least 3 minutes apart. Rarer readings also widen the bounds, so you may want a second tracker just for the forecast.
+**Batches.** A reading only gives a time if the departures since the previous one outweigh the arrivals. So if your consumer or your producer works in batches, the forecast can come and go, even when readings are rarer than batches. With 100 arrivals a second, a batch of 3,600 every 30s and a reading every 45s, every other gap holds 4,500 arrivals and only one batch.
+
+To keep it steady, take readings far enough apart for the backlog to fall between them, on average, by a batch of departures plus a batch of arrivals. Items that come or go singly count as batches of one. This works at any rate, however slow, so long as each side is regular, with batches of one size that are evenly spaced. While the window holds only such readings, each after the first gives a time until the queue runs out, or `:barely_draining` if that time is too long. In the example the backlog falls by 20 a second, and has to fall by 3,601, so take readings at least 181s apart. If each second's 100 items arrive together, it's 3,700, and 185s. Rarer readings also widen the bounds, so you may want a second tracker just for the forecast.
 
 Batches can also give a time for a backlog that's growing, if the window's readings missed the dip after the batch before. That happens when batches are further apart than `window`, when the tracker has only just started, or when readings drift against the batches, as one every 28s does against a batch every 30s. With regular arrivals and batches, you can rule it out once a whole window has passed: make `window` at least the time between batches, and take readings at a gap that divides that time.
 

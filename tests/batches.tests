@@ -4,55 +4,6 @@ import ./helpers { clears_in, reading }
 
 type Positive = Int where 1 <= it <= 200
 
-// Items arrive at `rate` a second, and `batch` of them leave every `period` seconds.
-data Consumer { rate: Int, batch: Int, period: Int }
-
-// Returns the forecast at each reading, given the seconds between them.
-fn forecasts(consumer: Consumer, gaps: [Int], window: Duration = 5m) -> List<Forecast> {
-  // The backlog is just large enough to outlast the run.
-  surplus = consumer.batch - consumer.rate * consumer.period
-  waiting = gaps.sum() / consumer.period * surplus + 1
-  var tracker = Tracker.new(reading(0, waiting, 0), window: window)
-  var second = 0, results = List<Forecast>()
-  for gap in gaps {
-    second += gap
-    departures = second / consumer.period * consumer.batch
-    tracker.record(reading(second, waiting + second * consumer.rate, departures))
-    results.push(tracker.forecast())
-  }
-
-  results
-}
-
-const example = Consumer { rate: 100, batch: 3600, period: 30 }
-
-test "readings that are only a little rarer than batches give a forecast that comes and goes" {
-  for index, forecast in forecasts(example, List.filled(40, 45)) {
-    expect if index % 2 == 0 { forecast is :not_draining } else { forecast is :clears_in(_) }
-  }
-}
-
-test "readings every three minutes keep that forecast steady" {
-  expect forecasts(example, List.filled(40, each(180..240))).all(each => each is :clears_in(_))
-}
-
-test "a forecast is steady if the backlog falls by a batch, on average, between readings" (
-  rate: u8,
-  period: Positive,
-  surplus: Positive,
-  delays: List<u8>,
-  window: Positive,
-) {
-  consumer = Consumer { rate, batch: Int(rate) * period + surplus, period }
-  shortest_gap = (consumer.batch * period).ceil_div(surplus)
-  gaps = delays.map(delay => shortest_gap + delay)
-  for forecast in forecasts(consumer, gaps, window * 10s) {
-    // In a run of centuries, one slow step can put the end further off than a Duration holds.
-    expect forecast is :clears_in(_)
-      or (forecast is :barely_draining and gaps.sum() > 1_000_000_000)
-  }
-}
-
 // A `batch` of items moves each `period`. At time 0, it's `phase` since the last one.
 data Flow { batch: Int, period: Duration, phase: Duration = 0s }
 
@@ -84,13 +35,33 @@ fn Schedule.forecasts(self, gap: Duration, count: Int, window: Duration = 5m) ->
 
 // Returns the shortest gap between readings that README.md says keeps the forecast steady.
 fn Schedule.advised_gap(self) -> Duration {
-  fall = @leaving.batch
+  // A gap can hold almost a batch more than its share of arrivals, and almost a batch less than its
+  // share of departures.
+  fall = @leaving.batch + @arriving.batch
 
   // The backlog falls by `net` in the product of the two periods.
   (period_in, period_out) = (@arriving.period.micros(), @leaving.period.micros())
   net = @leaving.batch * period_in - @arriving.batch * period_out
   micros = (fall * period_in).mul_div(period_out, net, :ceiling) else panic("it's too long")
   micros * 1us
+}
+
+const example = Schedule {
+  waiting: 1_000_000,
+  arriving: Flow { batch: 1, period: 10ms },
+  leaving: Flow { batch: 3600, period: 30s },
+}
+
+test "readings that are only a little rarer than batches give a forecast that comes and goes" {
+  for index, forecast in example.forecasts(45s, 40) {
+    expect if index % 2 == 0 { forecast is :not_draining } else { forecast is :clears_in(_) }
+  }
+}
+
+test "readings every three minutes or so keep that forecast steady" {
+  lumpy = Schedule { ..example, arriving: Flow { batch: 100, period: 1s } }
+  expect example.advised_gap() == 180.05s and lumpy.advised_gap() == 185s
+  expect each(example, lumpy).forecasts(each(180..240) * 1s, 40).all(each => each is :clears_in(_))
 }
 
 test "readings every 15s are too close for a slow queue, and the advised gap is steady" {
@@ -106,7 +77,7 @@ test "readings every 15s are too close for a slow queue, and the advised gap is 
 
   slow.waiting = 10_000
   gap = slow.advised_gap().micros().ceil_div(1_000_000) * 1s
-  expect slow.forecasts(gap, 600).all(each => each is :clears_in(_))
+  expect gap == 26s and slow.forecasts(gap, 600).all(each => each is :clears_in(_))
 }
 
 test "a gap in which the backlog falls by just over a batch of departures can be too short" {
