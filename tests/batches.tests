@@ -1,4 +1,4 @@
-// What README.md says about the forecast for a consumer that works in batches.
+// What README.md says about the forecast for a consumer or a producer that works in batches.
 import backlog { Forecast, Reading, Tracker }
 import ./helpers { clears_in, reading }
 
@@ -177,4 +177,29 @@ test "a growing backlog can still get a time if the window misses the dip before
   expect not is_ever_clearing(50_000, period: 600, gap: 10, window: 10m)
   expect is_ever_clearing(2900, period: 30, gap: 28, window: 5m)
   expect not is_ever_clearing(2900, period: 30, gap: 15, window: 5m)
+}
+
+// Returns the time that README.md says the window has to span, and the gap has to divide, to rule
+// out a time for a growing backlog.
+fn Schedule.cycle(self) -> Duration { @leaving.period }
+
+test "an hourly producer's growing backlog gets times, until the window spans its cycle" {
+  hourly = Schedule {
+    waiting: 400_000,
+    arriving: Flow { batch: 400_000, period: 1h },
+    leaving: each(
+      Flow { batch: 1, period: 10ms },
+      Flow { batch: 100, period: 1s },
+      Flow { batch: 1000, period: 10s },
+    ),
+  }
+
+  expect hourly.reading_at(7190s) == reading(7190, 800_000, 719_000)
+  expect hourly.forecasts(10s, 719).last() == clears_in(810s, 810s)
+  expect hourly.forecasts(10s, 8640).count(each => each is :clears_in(_)) == 7949
+
+  // The forecast at 3600s is the 360th.
+  day = hourly.forecasts(10s, 8640, window: hourly.cycle())
+  expect day[359..].all(each => each is :not_draining | :just_turned)
+  expect hourly.cycle() == 1h
 }
