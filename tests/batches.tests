@@ -203,3 +203,25 @@ test "an hourly producer's growing backlog gets times, until the window spans it
   expect day[359..].all(each => each is :not_draining | :just_turned)
   expect hourly.cycle() == 1h
 }
+
+test "a regular backlog that isn't falling gets no time, once the window has spanned its cycle" (
+  producer: Side,
+  consumer: Side,
+  readings_per_cycle: Positive,
+  slack: u8,
+) {
+  // Any whole number of these ticks divides into that many readings.
+  tick = readings_per_cycle * 1ms
+
+  // The producer keeps up with the consumer, either only just or with its own batch to spare.
+  enough = (Int(consumer.batch) * producer.period).ceil_div(consumer.period)
+  arriving = Flow { ..producer.flow(tick), batch: enough + each(0, Int(producer.batch)) }
+  leaving = consumer.flow(tick)
+  queue = Schedule { waiting: arriving.batch + leaving.batch + 1, arriving, leaving }
+
+  gap = queue.cycle() / readings_per_cycle
+  window = queue.cycle() + tick * Int(slack)
+  for index, forecast in queue.forecasts(gap, 5 * readings_per_cycle, window) {
+    if gap * (index + 1) >= queue.cycle() { expect forecast is :not_draining | :just_turned }
+  }
+}
