@@ -51,7 +51,9 @@ Every answer is as of the latest reading, which is `tracker.latest`.
 
 To keep it steady, take readings far enough apart for the backlog to fall between them, on average, by a batch of departures plus a batch of arrivals. Items that come or go singly count as batches of one. This works at any rate, however slow, so long as each side is regular, with batches of one size that are evenly spaced. While the window holds only such readings, each after the first gives a time until the queue runs out, or `:barely_draining` if that time is too long. In the example the backlog falls by 20 a second, and has to fall by 3,601, so take readings at least 181s apart. If each second's 100 items arrive together, it's 3,700, and 185s. Rarer readings also widen the bounds, so you may want a second tracker just for the forecast.
 
-Batches can also give a time for a backlog that's growing, if the window's readings missed the dip after the batch before. That happens when batches are further apart than `window`, when the tracker has only just started, or when readings drift against the batches, as one every 28s does against a batch every 30s. With regular arrivals and batches, you can rule it out once a whole window has passed: make `window` at least the time between batches, and take readings at a gap that divides that time.
+Batches on either side can also give a time for a backlog that's growing, if the window's readings missed the dip before. The backlog dips just after a consumer's batch, and just before a producer's. If 400,000 items arrive at the start of each hour and 100 leave each second, it grows by 40,000 an hour, yet with the default window and a reading every 10s, over nine in ten give a time. That can happen when batches are further apart than `window`, when the two sides' batches are out of step, when the tracker has only just started, or when readings drift against the batches, as one every 28s does against a batch every 30s.
+
+If each side is regular, you can rule such a time out. The queue's cycle is the time between batches, or if both sides work in batches, a common multiple of their two times: an hour, for batches every 20 and every 30 minutes. Make `window` at least one cycle, and take readings at a fixed gap that divides the cycle. Once a whole window of those readings has passed, a backlog that isn't falling from one cycle to the next gets no time. So for the hourly producer, use `window: 1h`, and ignore the first hour's times. A reading that's late or missed can still let one through.
 
 **Thinning.** A tracker that would go over its capacity drops one checkpoint. It never drops the two oldest, which hold the bounds of the oldest item, or the newest. Of the rest, it drops one that says nothing new, or else the one whose neighbors are closest in time. An age's range is no wider than the longest gap between accepted readings, or than 2 / (capacity − 2) of the greatest age that any item has reached, whichever is more. That goes by the smallest capacity that the tracker has had, and by default the share is under 1%. The typical wait's range may be wider by one more gap, and a microsecond. A reading takes time in proportion to the capacity, and a month of them at one a second takes a second or two in all.
 

@@ -181,7 +181,12 @@ test "a growing backlog can still get a time if the window misses the dip before
 
 // Returns the time that README.md says the window has to span, and the gap has to divide, to rule
 // out a time for a growing backlog.
-fn Schedule.cycle(self) -> Duration { @leaving.period }
+fn Schedule.cycle(self) -> Duration {
+  if @arriving.batch == 1 { return @leaving.period }
+  if @leaving.batch == 1 { return @arriving.period }
+  (period_in, period_out) = (@arriving.period.micros(), @leaving.period.micros())
+  period_in / period_in.gcd(period_out) * period_out * 1us
+}
 
 test "an hourly producer's growing backlog gets times, until the window spans its cycle" {
   hourly = Schedule {
@@ -224,4 +229,32 @@ test "a regular backlog that isn't falling gets no time, once the window has spa
   for index, forecast in queue.forecasts(gap, 5 * readings_per_cycle, window) {
     if gap * (index + 1) >= queue.cycle() { expect forecast is :not_draining | :just_turned }
   }
+}
+
+test "if both sides work in batches, the cycle is longer than the time between either's" {
+  growing = Schedule {
+    waiting: 10_000,
+    arriving: Flow { batch: 2001, period: 20m },
+    leaving: Flow { batch: 3000, period: 30m },
+  }
+
+  // These are the forecasts from the end of the first hour on.
+  expect growing.forecasts(1m, 600, window: 30m)[59..].any(each => each is :clears_in(_))
+  expect not growing.forecasts(1m, 600, window: 1h)[59..].any(each => each is :clears_in(_))
+  expect growing.cycle() == 1h
+}
+
+test "a reading that's missed can let a time through, though the window spans the cycle" {
+  growing = Schedule {
+    waiting: 360_500,
+    arriving: Flow { batch: 360_500, period: 1h },
+    leaving: Flow { batch: 1, period: 10ms },
+  }
+
+  var tracker = Tracker.new(growing.reading_at(0s), window: growing.cycle())
+  for second in 10..=7190 by 10 {
+    if second != 3590 { tracker.record(growing.reading_at(second * 1s)) }
+  }
+
+  expect tracker.forecast() is :clears_in(_)
 }
