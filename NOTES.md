@@ -8,7 +8,7 @@ None.
 2. Totals that would make the backlog negative, or that go backward, are refused and change nothing. All others are accepted.
 3. The oldest item's true age lies within the reported bounds, however many checkpoints were dropped.
 4. The true typical wait lies within the reported bounds too.
-5. A clearing time is offered only while departures outpace arrivals, since every earlier reading in the window.
+5. A clearing time is offered only while departures outpace arrivals: since the reading that the window starts at, and since the last reading of each time from then on, before the latest one's.
 6. A tracker never keeps more checkpoints than it was told to, and its window never grows past a fixed size.
 7. It only drops a checkpoint that's still of use when it's full, and never one that bounds the oldest item.
 8. The bounds are never wider than README.md says, going by the smallest capacity that the tracker has had. They only lack an upper end for items that were waiting at the first reading.
@@ -25,7 +25,7 @@ None.
 19. A user who follows README.md's advice under "Batches" gets what it promises.
 
 ## Other rules
-- Readings may share a time. "The previous reading" is the last one with an earlier time, so repeating a reading doesn't change the forecast. The window's low point is taken from the reading that it starts at, and from the last one of each earlier time.
+- Readings may share a time, and repeating one doesn't change the forecast.
 - The window starts at a reading that's at least `window` old, or until there is one, at the first reading or the one where `window` was last changed. It may reach back further by an eighth of `window` and one gap between readings.
 - Bounds include both ends. A mean's are rounded outward to a microsecond, and a clearing time is rounded up.
 - Damage is reported before the name is looked at, and the saved capacity is checked before a new one is applied. So a new option never makes a bad save readable.

@@ -45,7 +45,7 @@ Every answer is as of the latest reading, which is `tracker.latest`.
 
 **Bounds** have an `at_least` and an `at_most`. There's no `at_most` if the answer depends on an item that was already waiting at the first reading. If you know a time when nothing had arrived yet, make that the first reading, with totals of 0.
 
-**The forecast** gives the time that's left at two paces: over the window, and since the previous reading. It isn't a bound, since the pace can change. A time is only given while the backlog is lower than at every earlier reading in the window. In place of one it may be `:empty`, `:too_early` (no time has passed), `:not_draining` (the backlog hasn't fallen since the previous reading), `:just_turned` (it has, but it was this low or lower earlier in the window) or `:barely_draining` (over 36,000 years).
+**The forecast** gives the time that's left at two paces: over the window, and since the previous reading. It isn't a bound, since the pace can change. A time is only given while the backlog is below the window's low point. That's the lowest backlog at `window_start()`, or at any reading since whose time is before the latest one's. Of readings that share a time, only the last counts, except that `window_start()` always does. So the previous reading is the last one with an earlier time. In place of a time the forecast may be `:empty`, `:too_early` (no time has passed), `:not_draining` (the backlog hasn't fallen since the previous reading), `:just_turned` (it has, but not below the low point) or `:barely_draining` (over 36,000 years).
 
 **Batches.** A reading only gives a time if the departures since the previous one outweigh the arrivals. So if your consumer or your producer works in batches, the forecast can come and go, even when readings are rarer than batches. With 100 arrivals a second, a batch of 3,600 every 30s and a reading every 45s, every other gap holds 4,500 arrivals and only one batch.
 
@@ -115,7 +115,7 @@ fn main() -> u8 {
 | Reading | `at`, in microseconds since 1970 began in UTC, `arrivals` and `departures`. |
 | Checkpoint | The `at` and `arrivals` of a reading. |
 | Window | `length`, in microseconds, and `marks`, a list of one to nine Marks, oldest first. The window starts at the first. |
-| Mark | `reading` is a Reading. `lowest_backlog` is the window's low point from then on, before the latest reading's time. `waits_since` is the Waits of the items that have left since. |
+| Mark | `reading` is a Reading. `lowest_backlog` is the low point, as under "The forecast", of a window that starts at that reading. `waits_since` is the Waits of the items that have left since. |
 | Waits | The `count` of items, and bounds on the sum of their waits in microseconds: `at_least`, and `at_most` or none. Those two have 128 bits (`stet doc BYTES.values`). |
 
 `save` writes every field. In a save from another program, a `previous` or an `at_most` that's left out is none, and a Waits's `count` or `at_least` is 0. So without `at_most`, the typical wait has no upper end while the window starts at that mark. A save that leaves out any other field is unreadable, and so is one that breaks a tracker's rules with those values.
@@ -162,7 +162,7 @@ Where an answer is called true, that's as of its tracker's latest reading, howev
 - **The bounds are narrow.** Ages and the typical wait keep to the widths under "Thinning". An `at_most` is missing just when the answer depends on an item that was waiting at the first reading.
 - **Only a full tracker thins.** Until it does, each item's bounds come from the two readings that it arrived between. Thinning never widens the oldest item's range, though it may have done while that item was further back.
 - **The window moves on.** It starts at a reading that's at least `window` old, unless it's still where it began: at the first reading, or where `window` was last changed. It never reaches back further than `window`, plus an eighth of that, plus the longest gap between readings.
-- **The forecast.** A clearing time is offered just when items are waiting, time has passed, and the backlog is lower than at `window_start()` and at each reading in between. A time that's too long is `:barely_draining` instead. Of readings that share a time, only the last counts, and what happened between readings isn't seen (see "Batches"). `soonest` and `latest` are the times at the two paces, rounded up to a microsecond. The other answers are given just when "The forecast" says.
+- **The forecast.** A clearing time is offered just when items are waiting, time has passed, and the backlog is below the window's low point: lower than at `window_start()`, and than at the last reading of each time from then on, before the latest one's. A time that's too long is `:barely_draining` instead. What happened between readings isn't seen (see "Batches"). `soonest` and `latest` are the times at the two paces, rounded up to a microsecond. The other answers are given just when "The forecast" says.
 - **What's kept is bounded.** After any call, a tracker holds at most `capacity` checkpoints, and at most nine records for its window. The proof counts those, and not bytes.
 - **Restoring.** Every save opens under its own name. With its options unchanged, the tracker is identical to the one that was saved, so it gives the same answers, refusals and saves from then on. Under any other name it's the wrong queue, and the reason gives the saved name. With any one byte changed it's unreadable, whatever the name.
 - **New options.** They leave the latest reading and the oldest item's bounds as they were. A new capacity keeps as many checkpoints as fit, and if they all do, every age keeps its bounds. If the window is unchanged, so are the typical wait and the forecast. A different window starts at the latest reading, with no previous reading and no typical wait.

@@ -125,7 +125,7 @@ pub fn Tracker.record(edit self, reading: Reading) fails Refusal {
 
   claim @capacity == old @capacity and @window_length() == (old self).window_length()
 
-  // The window's low point leaves out no earlier reading, and is a real one's.
+  // The window's low point takes in the last reading of each earlier time, and is a real one's.
   claim every earlier: [Reading] {
     if (old self).lows_agree_with(earlier) {
       if @latest.at > old @latest.at {
@@ -243,7 +243,8 @@ pub fn Tracker.typical_wait(self) -> Bounds? {
   @window.start().waits_since.mean()
 }
 
-// Says when the backlog will clear, if it's lower than at every earlier reading in the window.
+// Says when the backlog will clear, if it's lower than at `window_start()`, and than at the last
+// reading of each time from then on, before the latest one's.
 pub fn Tracker.forecast(self) -> Forecast {
   claim (result is :empty) == (@backlog() == 0)
   claim (result is :too_early) == (@backlog() > 0 and @previous is none)

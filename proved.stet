@@ -282,8 +282,8 @@ pub fn ranges_are_narrow(
 // time, the last stands for them all.
 pub data History { tracker: Tracker, earlier: List<Reading> = [] }
 
-// A queue is never said to be clearing if it was as short, or shorter, at any reading in the
-// window.
+// A queue is never said to be clearing if it was as short, or shorter, at the last reading of any
+// earlier time in the window.
 pub fn clearing_needs_progress(
   first: Reading,
   later: [Event],

@@ -5,7 +5,7 @@ pub type Forecast =
   | empty
   | too_early  // No time has passed since the first reading, so there's no pace to go by.
   | not_draining
-  | just_turned      // It has fallen since the previous reading, but not to a new low.
+  | just_turned      // It has fallen since the previous reading, but not below the window's low.
   | barely_draining  // It would take longer than a Duration can hold, which is some 36,000 years.
   | clears_in(Clearing)
 
@@ -27,7 +27,7 @@ pub Forecast is Shown {
 }
 
 // Goes by the pace since `start` and the pace since `previous`. A backlog that grows in a sawtooth
-// often dips below both of those, so it also has to be below the `lowest` that it was in between.
+// often dips below both of those, so it also has to be below `lowest`, the window's low point.
 pub fn forecast(start: Reading, previous: Reading, now: Reading, lowest: Int) -> Forecast {
   proved require is_possible(start) and is_possible(previous) and is_possible(now)
   proved require start.at < now.at and previous.at < now.at and now.departures < now.arrivals

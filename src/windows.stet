@@ -35,7 +35,7 @@ pub fn Window.new(length: WindowLength, first: Reading) -> Window {
 // Returns the newest mark that's at least a window old, or the first if none is.
 pub fn Window.start(self) -> Mark { @marks[0] }
 
-// Takes the backlog of a reading that a later one is about to replace.
+// Takes the backlog of the last reading of its time, as one with a later time comes in.
 pub fn Window.note_backlog(edit self, backlog: Int) {
   for edit mark in @marks { mark.lowest_backlog = min(mark.lowest_backlog, backlog) }
 }

@@ -53,9 +53,25 @@ test "after a second burst, there's no forecast until a new low, or until the ol
   expect forecast_after(history + [reading(30, 1400, 1100)], window: 10s) == clears_in(7.5s, 7.5s)
 }
 
-test "of readings that share a time, only the last can be the low point" {
+test "of readings that share a time inside the window, only the last can be the low point" {
   history = [reading(0, 100, 0), reading(10, 100, 90), reading(10, 150, 90), reading(20, 150, 100)]
   expect forecast_after(history) == clears_in(20s, 50s)
+}
+
+test "an empty queue doesn't count as the low point if a reading of the same time follows it" {
+  emptied = [reading(0, 100, 0), reading(10, 100, 100)]
+  last = reading(20, 190, 110)
+  expect forecast_after(emptied) == :empty
+  expect forecast_after(emptied + [reading(10, 190, 100)]) == clears_in(90s, 90s)
+  expect forecast_after(emptied + [reading(10, 190, 100), last]) == clears_in(80s, 80s)
+  expect forecast_after(emptied + [reading(11, 190, 100)]) == :not_draining
+  expect forecast_after(emptied + [reading(11, 190, 100), last]) == :just_turned
+}
+
+test "the reading that the window starts at counts, even if one of the same time follows it" {
+  history = [reading(0, 100, 0), reading(10, 100, 100), reading(10, 190, 100)]
+  expect forecast_after(history[1..] + [reading(20, 190, 110)]) == :just_turned
+  expect forecast_after(history + [reading(20, 190, 110)], window: 10s) == :just_turned
 }
 
 test "a repeated reading leaves the forecast as it was" {
