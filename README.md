@@ -120,7 +120,7 @@ fn main() -> u8 {
 
 `save` writes every field. In a save from another program, a `previous` or an `at_most` that's left out is none, and a Waits's `count` or `at_least` is 0. So without `at_most`, the typical wait has no upper end while the window starts at that mark. A save that leaves out any other field is unreadable, and so is one that breaks a tracker's rules with those values.
 
-The rules that a save has to keep are the claims under the types Tracker, Curve, Window and Waits. Stet counts these among your program's saved types, so run `stet accept` before you release it.
+The rules that a save has to keep are the claims under the types Tracker, Curve, Window and Waits.
 
 ## One summary for a topic
 Give each of a topic's partitions its own tracker, and `summarize` makes one line of them all.
@@ -178,6 +178,6 @@ Where an answer is called true, that's as of its tracker's latest reading, howev
 - That until a checkpoint is thinned, the typical wait's bounds are exactly the means of each item's. This is checked against a simulated queue that remembers every item, as are the ages and the forecast.
 - The advice on readings under "Batches".
 - Which `Refusal` is given, `Bounds.contains`, and how answers, summaries and reasons print.
-- That the three examples above do what they say, and that `stet add` warns of no loop or panic (slow/new_user.sh, which is run by hand).
+- That the three examples above do what they say, that the check can be released with no other step, and that `stet add` warns of no loop or panic (slow/new_user.sh, which is run by hand).
 
 Speed is only measured by hand, with test/long_run.stet, test/large_save.stet and test/large_topic.stet. A million checkpoints are saved and restored in a twentieth of a second, or in two seconds if nearly all have to be dropped. A million trackers are summarized in a fortieth of a second. No rule is left to a check at run time, except that a tracker's rules are checked on every save that's read, and that a capacity under 3, or a window that isn't positive, panics in the caller.

@@ -1,6 +1,6 @@
 #!/bin/sh
 # Does what a new user would: adds the package to an empty project, and runs the README's examples.
-# Run it by hand from the project's top. After a change, `stet add` takes about two minutes.
+# Run it by hand from the project's top. `stet add` and `stet release` take about two minutes each.
 set -eu
 
 package=$PWD
@@ -25,11 +25,13 @@ for number in 1 3; do
   diff expected.txt printed.txt
 done
 
-# The second is a check that exits. Its next run has to remember when the first items came.
+# The second is a check that exits. It's released with only the steps that README.md asks for, and
+# its next run has to remember when the first items came.
 example 2
 awk '{ print } /^limits / { print "  may edit orders.tracker" }' package.stet > limits.txt
 mv limits.txt package.stet
-stet build --dev -o check > built.txt 2>&1 || { cat built.txt; exit 1; }
+stet release > released.txt 2>&1 || { cat released.txt; exit 1; }
+cp out/main check
 ./check 500 0 | grep -x 'oldest: at least 0s'
 sleep 1
 ./check 600 0 | grep -Ex 'oldest: at least [1-9][0-9.]*s'
