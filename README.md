@@ -55,7 +55,7 @@ Batches on either side can also give a time for a backlog that's growing, if the
 
 If each side is regular, you can rule such a time out. The queue's cycle is the time between batches, or if both sides work in batches, a common multiple of their two times: an hour, for batches every 20 and every 30 minutes. Make `window` at least one cycle, and take readings at a fixed gap that divides the cycle. Once a whole window of those readings has passed, a backlog that isn't falling from one cycle to the next gets no time. So for the hourly producer, use `window: 1h`, and ignore the first hour's times. A reading that's late or missed can still let one through.
 
-**Thinning.** A tracker that would go over its capacity drops one checkpoint. It never drops the two oldest, which hold the bounds of the oldest item, or the newest. Of the rest, it drops one that says nothing new, or else the one whose neighbors are closest in time. An age's range is no wider than the longest gap between accepted readings, or than 2 / (capacity − 2) of the greatest age that any item has reached, whichever is more. That goes by the smallest capacity that the tracker has had, and by default the share is under 1%. The typical wait's range may be wider by one more gap, and a microsecond. A reading takes time in proportion to the capacity, and a month of them at one a second takes a second or two in all.
+**Thinning.** A tracker that would go over its capacity drops one checkpoint. It never drops the two oldest, which hold the bounds of the oldest item, or the newest. Of the rest, it drops one that says nothing new, or else the one whose neighbors are closest in time. An age's range is no wider than the longest gap between accepted readings, or than 2 / (capacity − 2) of the greatest age that any item has reached, whichever is more. That goes by the smallest capacity that the tracker has had, and by default the share is under 1%. The typical wait's range may be wider by one more gap, and a microsecond. A reading takes time in proportion to the capacity. With the default capacity, a month of them at one a second takes a second or two in all.
 
 **Your part.** The bounds are only as true as the readings. Take both totals and the time together, from a clock that doesn't jump. `Clock.now()` can, so call it once for `start`, keep `began = Clock.monotonic()`, and time each reading as `start + (Clock.monotonic() - began)`. Count both totals from a moment when the queue was empty, as a log's offsets do, and count an item that's discarded as a departure. If the counters are reset, start a new tracker. Do the same if readings keep being refused. A time or a total that's wrongly far ahead is accepted, and then true ones are refused until they pass it, and the ages that follow can be false. Restoring a save from before that reading undoes it.
 
