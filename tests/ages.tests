@@ -1,5 +1,5 @@
 import backlog { Bounds, Reading, Tracker }
-import ./helpers { between, reading }
+import ./helpers { at_least, between, reading }
 import ./queue { Step, queue_after }
 
 test "fifty thousand behind can be a second late or a day late" {
@@ -25,21 +25,21 @@ test "there's no age where there's no item" {
 test "an item that was there at the first reading has no upper bound" {
   var tracker = Tracker.new(reading(0, 10, 0))
   tracker.record(reading(60, 20, 9))
-  expect tracker.oldest_age() == Bounds { at_least: 60s, at_most: none }
+  expect tracker.oldest_age() == at_least(60s)
   tracker.record(reading(90, 20, 10))
   expect tracker.oldest_age() == between(30s, 90s)
 }
 
 test "bounds print as a range" {
   expect "{between(1s, 2.5s)}" == "1s to 2.5s"
-  expect "{Bounds { at_least: 1s, at_most: none }}" == "at least 1s"
+  expect "{at_least(1s)}" == "at least 1s"
 }
 
 test "bounds contain their ends, and nothing beyond" {
   bounds = between(1s, 2s)
   expect bounds.contains(1s) and bounds.contains(2s)
   expect not bounds.contains(1s - 1us) and not bounds.contains(2s + 1us)
-  expect Bounds { at_least: 1s, at_most: none }.contains(1000h)
+  expect at_least(1s).contains(1000h)
 }
 
 // The best that can be said of an item by someone who has kept every reading.

@@ -1,11 +1,9 @@
 import backlog { Clearing, Forecast, Reading, Tracker }
-import ./helpers { clears_in, reading }
+import ./helpers { clears_in, reading, tracker_of }
 import ./queue { Queue, long_run }
 
 fn forecast_after(history: [Reading], window: Duration = 5m) -> Forecast {
-  var tracker = Tracker.new(history[0], window: window)
-  for each in history[1..] { tracker.record(each) }
-  tracker.forecast()
+  tracker_of(history, window: window).forecast()
 }
 
 test "a steady drain gives one time, which allows for arrivals" {

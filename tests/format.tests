@@ -1,13 +1,14 @@
 // What `restore` makes of bytes that this release's `save` didn't write.
-import backlog { Bounds, Reading, Tracker }
+import backlog { Reading, Tracker }
 import bytes { Bytes, Tree }
 import codec
 import crc
 import random
-import ./helpers { between, reading, save_a }
+import ./helpers { at_least, between, draining_save, reading, tracker_of }
 import ./queue { SmallCapacity, long_run, queue_after }
 
-// Save A, as the first release that could save wrote it. It has to open for good.
+// The draining queue's save, as the first release that could save wrote it. It has to open for
+// good.
 const version_one = [
   "424b4c470182df30cd7b466f72646572738536037311af162c9f91a583bd07ad4295b71958021b80c3c901194c04",
   "83bd07ad4295b7192c011b002d310119e80382c5b55fe11b002d3101a3031a116746c57919bc028399390ccb45e4",
@@ -20,7 +21,7 @@ const version_one = [
 fn from_hex(lines: [Str]) -> List<u8> { codec.from_hex(lines.join("")) else panic("it isn't hex") }
 
 test "a save of version 1 opens" {
-  expect Tracker.restore(from_hex(version_one), "orders").save("orders") == save_a()
+  expect Tracker.restore(from_hex(version_one), "orders").save("orders") == draining_save()
 }
 
 // The save of (0, 5, 0), (10, 5, 2), as that release wrote it, with none for `at_most`.
@@ -40,18 +41,16 @@ const with_field_left_out = [
 test "a sum of waits with no upper end opens with none, whether that's written or left out" {
   restored = Tracker.restore(from_hex(each(with_none, with_field_left_out)), "orders")
   expect restored.backlog() == 3
-  expect restored.oldest_age() == Bounds { at_least: 10s, at_most: none }
-  expect restored.typical_wait() == Bounds { at_least: 0s, at_most: none }
+  expect restored.oldest_age() == at_least(10s)
+  expect restored.typical_wait() == at_least(0s)
 
-  var tracker = Tracker.new(reading(0, 5, 0))
-  tracker.record(reading(10, 5, 2))
-  expect tracker.save("orders") == from_hex(with_none)
+  expect tracker_of([reading(0, 5, 0), reading(10, 5, 2)]).save("orders") == from_hex(with_none)
   expect restored.save("orders") == from_hex(with_none)
 }
 
 test "a save that's cut short or lengthened is unreadable" {
   name = each("orders", "other")
-  saved = save_a()
+  saved = draining_save()
   for size in 0..saved.size {
     expect Tracker.restore(saved[..size], name) fails :unreadable
   }
@@ -63,7 +62,7 @@ test "a save that's cut short or lengthened is unreadable" {
 
 test "a save with any one byte changed is unreadable" {
   name = each("orders", "other")
-  saved = save_a()
+  saved = draining_save()
   for at in 0..saved.size {
     for flip in 1..256 {
       var damaged = copy saved
@@ -93,7 +92,7 @@ fn point(second: Int, arrivals: Int) -> RawPoint {
   RawPoint { at: Moment.from_seconds(second), arrivals }
 }
 
-fn raw_a() -> RawTracker {
+fn raw_draining() -> RawTracker {
   marks: List<RawMark> = [
     RawMark {
       reading: reading(10, 900, 0),
@@ -127,14 +126,15 @@ fn forged(tracker: RawTracker, version: u8 = 1) -> List<u8> {
   with_checksum(concat(["BKLG", [version], bytes.encode(RawSave { name: "orders", tracker })]))
 }
 
-expect forged(raw_a()) == save_a()
+expect forged(raw_draining()) == draining_save()
 
 test "an unknown version is unreadable" {
-  expect Tracker.restore(forged(raw_a(), version: each(0, 2, 255)), "orders") fails :unreadable
+  saved = forged(raw_draining(), version: each(0, 2, 255))
+  expect Tracker.restore(saved, "orders") fails :unreadable
 }
 
 test "a save that breaks a tracker's rules is unreadable, whatever its checksum" {
-  var raw = raw_a()
+  var raw = raw_draining()
   match each(0..24) {
     0 => raw.latest.departures = 1101
     1 => raw.capacity = 3
@@ -170,7 +170,7 @@ test "a count that's far beyond the bytes is refused without making room for it"
   // These bytes begin a text, a list, a record and a list of records, with a count of 5 or 8 bytes.
   kind = u8(each(64, 96, 128, 160))
   count: List<u8> = each([kind + 28, 0, 0, 0, 0, 255], [kind + 31, 0, 0, 0, 0, 0, 0, 0, 127])
-  saved = save_a()
+  saved = draining_save()
   for at in 5..saved.size - 4 {
     front = concat([saved[..at], count, saved[at + 1..saved.size - 4]])
     expect Tracker.restore(with_checksum(front), "orders") fails :unreadable
@@ -178,7 +178,7 @@ test "a count that's far beyond the bytes is refused without making room for it"
 }
 
 test "a forgery that opens is a tracker that works" {
-  saved = save_a()
+  saved = draining_save()
   var opened = 0
   for at in 0..saved.size - 4 {
     for flip in 1..256 {
@@ -232,22 +232,23 @@ fn rewritten(saved: [u8], keeps: fn(u16) -> Bool) -> List<u8> {
   with_checksum(concat([saved[..5], written(save, keeps)]))
 }
 
-expect Tracker.restore(rewritten(save_a(), _ => true), "orders").save("orders") == save_a()
+expect Tracker.restore(rewritten(draining_save(), _ => true), "orders").save("orders")
+  == draining_save()
 
-// Returns save A without any of the fields that have this name.
-fn a_without(name: Str) -> List<u8> {
-  rewritten(save_a(), field => field != bytes.number_of_name(name))
+// Returns the draining queue's save without any of the fields that have this name.
+fn draining_save_without(name: Str) -> List<u8> {
+  rewritten(draining_save(), field => field != bytes.number_of_name(name))
 }
 
 test "a sum of waits that leaves out one of its bounds keeps the other" {
-  expect Tracker.restore(a_without("at_most"), "orders").typical_wait()
-    == Bounds { at_least: 5s, at_most: none }
-  expect Tracker.restore(a_without("at_least"), "orders").typical_wait() == between(0s, 25s)
+  expect Tracker.restore(draining_save_without("at_most"), "orders").typical_wait() == at_least(5s)
+  expect Tracker.restore(draining_save_without("at_least"), "orders").typical_wait()
+    == between(0s, 25s)
 }
 
 test "a save can only leave out `previous` if it's none, and `count` if it's 0" {
   name = each("previous", "count")
-  expect Tracker.restore(a_without(name), "orders") fails :unreadable
+  expect Tracker.restore(draining_save_without(name), "orders") fails :unreadable
 
   fresh = Tracker.new(reading(0, 5, 0)).save("orders")
   saved = rewritten(fresh, field => field != bytes.number_of_name(name))
@@ -258,7 +259,7 @@ test "a save that leaves out any other field is unreadable" {
   of_save = "name tracker latest capacity curve window length marks"
   of_marks = "reading at arrivals departures lowest_backlog waits_since"
   for name in "{of_save} {of_marks}".words() {
-    expect Tracker.restore(a_without(name), "orders") fails :unreadable
+    expect Tracker.restore(draining_save_without(name), "orders") fails :unreadable
   }
 }
 

@@ -1,39 +1,39 @@
 // Restoring with a new capacity or window.
 import backlog { Tracker }
-import ./helpers { between, clears_in, reading, save_a }
+import ./helpers { between, clears_in, draining_save, reading, tracker_of }
 import ./queue { SmallCapacity, long_run, queue_after }
 
 // The save of a stalled queue, with six checkpoints.
-fn save_b() -> List<u8> {
-  var tracker = Tracker.new(reading(0, 0, 0))
-  for index, second in [10, 20, 25, 40, 60] { tracker.record(reading(second, 10 * (index + 1), 0)) }
-  tracker.save("orders")
+fn stalled_save() -> List<u8> {
+  seconds = [0, 10, 20, 25, 40, 60]
+  history = List.filled_by(seconds.size, index => reading(seconds[index], 10 * index, 0))
+  tracker_of(history).save("orders")
 }
 
 test "giving the saved value is like giving none" {
-  tracker = Tracker.restore(save_a(), "orders", each(none, some(256)), each(none, some(20s)))
-  expect tracker.save("orders") == save_a()
+  tracker = Tracker.restore(draining_save(), "orders", each(none, some(256)), each(none, some(20s)))
+  expect tracker.save("orders") == draining_save()
 }
 
 test "a smaller capacity drops checkpoints by the usual rule" {
-  four = Tracker.restore(save_b(), "orders", capacity: 4)
+  four = Tracker.restore(stalled_save(), "orders", capacity: 4)
   expect four.capacity == 4 and four.checkpoint_count() == 4
   expect four.oldest_age() == between(50s, 60s) and four.age_at(40) == between(0s, 20s)
   expect four.age_at(10) == between(20s, 50s) and four.age_at(39) == between(20s, 50s)
 
-  three = Tracker.restore(save_b(), "orders", capacity: 3)
+  three = Tracker.restore(stalled_save(), "orders", capacity: 3)
   expect three.oldest_age() == between(50s, 60s)
   for place in 10..50 { expect three.age_at(place) == between(0s, 50s) }
 }
 
 test "a smaller capacity leaves the typical wait and the forecast" {
-  tracker = Tracker.restore(save_a(), "orders", capacity: 3)
+  tracker = Tracker.restore(draining_save(), "orders", capacity: 3)
   expect tracker.checkpoint_count() == 3 and tracker.oldest_age() == between(20s, 30s)
   expect tracker.typical_wait() == between(5s, 25s) and tracker.forecast() == clears_in(25s, 25s)
 }
 
 test "a larger capacity keeps every checkpoint, and has room for more" {
-  small = Tracker.restore(save_b(), "orders", capacity: 3).save("orders")
+  small = Tracker.restore(stalled_save(), "orders", capacity: 3).save("orders")
   var tracker = Tracker.restore(small, "orders", capacity: 5)
   expect tracker.checkpoint_count() == 3
   for each in [reading(70, 60, 0), reading(80, 70, 0)] { tracker.record(each) }
@@ -42,7 +42,7 @@ test "a larger capacity keeps every checkpoint, and has room for more" {
 }
 
 test "a different window starts afresh at the latest reading" {
-  var tracker = Tracker.restore(save_a(), "orders", window: 60s)
+  var tracker = Tracker.restore(draining_save(), "orders", window: 60s)
   expect tracker.oldest_age() == between(20s, 30s)
   expect tracker.window_start() == reading(30, 1100, 600) and tracker.previous is none
   expect tracker.typical_wait() is none and tracker.forecast() == :too_early
@@ -52,7 +52,7 @@ test "a different window starts afresh at the latest reading" {
 }
 
 test "a new window gives no clearing time until time passes" {
-  var tracker = Tracker.restore(save_a(), "orders", capacity: 3, window: each(1us, 60s))
+  var tracker = Tracker.restore(draining_save(), "orders", capacity: 3, window: each(1us, 60s))
   tracker.record(reading(30, 1100, 900))
   expect tracker.typical_wait() == between(20s, 30s) and tracker.forecast() == :too_early
 }

@@ -1,27 +1,28 @@
-import backlog { Bounds, Reading, Tracker }
-import ./helpers { between, clears_in, reading, save_a }
+import backlog { Reading, Tracker }
+import ./helpers { at_least, between, clears_in, draining_save, reading }
 import ./queue { SmallCapacity, long_run, queue_after }
 
-test "a restored tracker carries on where it stopped" {
-  var tracker = Tracker.restore(save_a(), "orders")
-  expect tracker.backlog() == 500 and tracker.oldest_age() == between(20s, 30s)
-  expect tracker.typical_wait() == between(5s, 25s) and tracker.forecast() == clears_in(25s, 25s)
-  expect tracker.record(reading(29, 1100, 600)) fails :time_went_back
-  expect tracker.record(reading(40, 50, 0)) fails :arrivals_went_back
-  expect tracker.save("orders") == save_a()
-
+// Gives the draining queue's tracker its next reading, and checks the answers that follow.
+fn expect_to_go_on_draining(edit tracker: Tracker) {
   tracker.record(reading(40, 1200, 1000))
-  expect_case_one(tracker)
-}
-
-fn expect_case_one(tracker: Tracker) {
   expect tracker.oldest_age() == between(10s, 20s)
   expect tracker.typical_wait() == between(14_285_714us, 34_285_715us)
   expect tracker.forecast() == clears_in(6_666_667us, 8s)
 }
 
+test "a restored tracker carries on where it stopped" {
+  var tracker = Tracker.restore(draining_save(), "orders")
+  expect tracker.backlog() == 500 and tracker.oldest_age() == between(20s, 30s)
+  expect tracker.typical_wait() == between(5s, 25s) and tracker.forecast() == clears_in(25s, 25s)
+  expect tracker.record(reading(29, 1100, 600)) fails :time_went_back
+  expect tracker.record(reading(40, 50, 0)) fails :arrivals_went_back
+  expect tracker.save("orders") == draining_save()
+
+  expect_to_go_on_draining(edit tracker)
+}
+
 test "the time spent down is a gap between two readings" {
-  var tracker = Tracker.restore(save_a(), "orders")
+  var tracker = Tracker.restore(draining_save(), "orders")
   tracker.record(reading(3630, 5000, 600))
   expect tracker.backlog() == 4400 and tracker.oldest_age() == between(3620s, 3630s)
   expect tracker.age_at(500) == between(0s, 3600s)
@@ -29,13 +30,12 @@ test "the time spent down is a gap between two readings" {
 }
 
 test "an earlier save undoes a reading that was far ahead" {
-  saved = save_a()
+  saved = draining_save()
   var tracker = Tracker.restore(saved, "orders")
   tracker.record(reading(1_000_000, 1100, 600))
   expect tracker.record(reading(40, 1200, 1000)) fails :time_went_back
   tracker = Tracker.restore(saved, "orders")
-  tracker.record(reading(40, 1200, 1000))
-  expect_case_one(tracker)
+  expect_to_go_on_draining(edit tracker)
 }
 
 test "a check that exits each minute still sees a day-long stall" {
@@ -50,7 +50,7 @@ test "a check that exits each minute still sees a day-long stall" {
 
   last = Tracker.restore(saved, "orders")
   expect last.backlog() == 144_500 and last.checkpoint_count() == 256
-  expect last.oldest_age() == Bounds { at_least: 24h, at_most: none }
+  expect last.oldest_age() == at_least(24h)
   expect saved.size - "orders".size <= 20_384 and saved == unbroken.save("orders")
 }
 
@@ -79,13 +79,14 @@ test "a save opens under its own name, whatever that is, and no other" (name: Te
 }
 
 test "the wrong queue's reason gives the saved name" {
-  expect Tracker.restore(save_a(), each("Orders", "", "orders ")) fails :wrong_queue("orders")
+  name = each("Orders", "", "orders ")
+  expect Tracker.restore(draining_save(), name) fails :wrong_queue("orders")
 }
 
 test "both reasons print" {
   (saved, why) = each(
     (List<u8>(), "the save is unreadable"),
-    (save_a(), `the save is of another queue, "orders"`),
+    (draining_save(), `the save is of another queue, "orders"`),
   )
 
   var message = ""

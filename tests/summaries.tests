@@ -1,29 +1,21 @@
 import backlog { Bounds, Summary, Tracker, summarize }
-import ./helpers { between, reading }
+import ./helpers { at_least, between, draining, reading, tracker_of }
 import ./queue { Queue, SmallCapacity, long_run, queue_after }
 
-// Each reading is (seconds, arrivals, departures).
-fn tracker_of(readings: [(Int, Int, Int)]) -> Tracker {
-  all = readings.map(((second, arrivals, departures)) => reading(second, arrivals, departures))
-  var tracker = Tracker.new(all[0])
-  for each in all[1..] { tracker.record(each) }
-  tracker
+fn burst() -> Tracker {
+  tracker_of([reading(0, 0, 0), reading(25, 0, 0), reading(30, 5000, 0)])
 }
 
-fn draining() -> Tracker {
-  tracker_of([(0, 0, 0), (10, 900, 0), (20, 1000, 300), (30, 1100, 600)])
-}
+fn empty() -> Tracker { tracker_of([reading(0, 0, 0), reading(30, 40, 40)]) }
+fn stuck_from_the_start() -> Tracker { tracker_of([reading(0, 7, 0), reading(50, 7, 0)]) }
 
-fn burst() -> Tracker { tracker_of([(0, 0, 0), (25, 0, 0), (30, 5000, 0)]) }
-fn empty() -> Tracker { tracker_of([(0, 0, 0), (30, 40, 40)]) }
-fn stuck_from_the_start() -> Tracker { tracker_of([(0, 7, 0), (50, 7, 0)]) }
-fn one_item() -> Tracker { tracker_of([(0, 0, 0), (5, 1, 0), (45, 1, 0)]) }
+fn one_item() -> Tracker {
+  tracker_of([reading(0, 0, 0), reading(5, 1, 0), reading(45, 1, 0)])
+}
 
 fn waiting(backlog: i128, oldest_age: Bounds, furthest_behind: Int) -> Summary {
   Summary { backlog, oldest_age, furthest_behind }
 }
-
-fn at_least(time: Duration) -> Bounds { Bounds { at_least: time, at_most: none } }
 
 test "the queue that's furthest behind is the oldest, and not the longest" {
   expect summarize([burst(), draining(), empty()]) == waiting(5500, between(20s, 30s), 1)
@@ -63,22 +55,22 @@ test "a tracker may have been restored with other options" {
 
 test "the upper end may come from a queue that isn't furthest behind" {
   // Its item may have come just after the first reading, and so be the oldest of all.
-  seldom_read = tracker_of([(0, 0, 0), (100, 1, 0)])
+  seldom_read = tracker_of([reading(0, 0, 0), reading(100, 1, 0)])
   expect summarize([draining(), seldom_read]) == waiting(501, between(20s, 100s), 0)
   expect summarize([seldom_read, draining()]) == waiting(501, between(20s, 100s), 1)
 
-  just_started = tracker_of([(30, 1, 0)])
+  just_started = tracker_of([reading(30, 1, 0)])
   expect summarize([draining(), just_started]) == waiting(501, at_least(20s), 0)
   expect summarize([just_started, draining()]) == waiting(501, at_least(20s), 1)
 }
 
 test "a greater upper end doesn't break a tie" {
-  wider = tracker_of([(0, 0, 0), (40, 1, 0), (60, 1, 0)])
+  wider = tracker_of([reading(0, 0, 0), reading(40, 1, 0), reading(60, 1, 0)])
   expect summarize([draining(), wider]) == waiting(501, between(20s, 60s), 0)
 }
 
 test "backlogs add up exactly, beyond what an Int holds" {
-  longest = tracker_of([(0, Int.max_value(), 0)])
+  longest = tracker_of([reading(0, Int.max_value(), 0)])
   expect summarize([longest, longest, longest]).backlog == 27_670_116_110_564_327_421
 }
 
@@ -88,7 +80,7 @@ test "a summary prints as one line" {
   expect "{summarize([draining(), burst(), stuck_from_the_start()])}"
     == "5507 waiting, oldest at least 50s, queue 2 furthest behind"
 
-  longest = tracker_of([(0, Int.max_value(), 0)])
+  longest = tracker_of([reading(0, Int.max_value(), 0)])
   expect "{summarize([longest, longest])}"
     == "18446744073709551614 waiting, oldest at least 0s, queue 0 furthest behind"
 }

@@ -1,5 +1,5 @@
 import backlog { Tracker }
-import ./helpers { between, reading }
+import ./helpers { between, reading, tracker_of }
 import ./queue { Queue, SmallCapacity, long_run }
 
 test "true ages stay in bounds as checkpoints are dropped" (seed: Int, capacity: SmallCapacity) {
@@ -45,9 +45,8 @@ test "a stuck item's range never widens" {
 }
 
 test "an item that becomes the oldest in a full tracker keeps its range" {
-  var tracker = Tracker.new(reading(0, 0, 0), capacity: 3)
-  for each in [reading(10, 1, 0), reading(20, 2, 0), reading(30, 3, 1)] { tracker.record(each) }
-  expect tracker.oldest_age() == between(10s, 20s)
+  history = [reading(0, 0, 0), reading(10, 1, 0), reading(20, 2, 0), reading(30, 3, 1)]
+  expect tracker_of(history, capacity: 3).oldest_age() == between(10s, 20s)
 }
 
 test "checkpoints that say nothing new go first, so quiet spells cost no accuracy" {

@@ -1,5 +1,5 @@
-import backlog { Bounds, Reading, Tracker }
-import ./helpers { between, reading }
+import backlog { Reading, Tracker }
+import ./helpers { at_least, between, reading, tracker_of }
 import ./queue { Queue, SmallCapacity, long_run }
 
 test "a steady queue's typical wait is its lag" {
@@ -31,16 +31,15 @@ test "there's no upper bound until the items from before the first reading are o
   var tracker = Tracker.new(reading(0, 2, 0), window: 20s)
   tracker.record(reading(10, 3, 0))
   tracker.record(reading(20, 3, 2))
-  expect tracker.typical_wait() == Bounds { at_least: 10s, at_most: none }
+  expect tracker.typical_wait() == at_least(10s)
   tracker.record(reading(30, 3, 3))
-  expect tracker.typical_wait() == Bounds { at_least: 10s, at_most: none }
+  expect tracker.typical_wait() == at_least(10s)
   tracker.record(reading(40, 3, 3))
   expect tracker.typical_wait() == between(10s, 30s)
 }
 
 test "the mean is rounded outward" {
-  var tracker = Tracker.new(reading(0, 0, 0))
-  for each in [reading(1, 1, 0), reading(2, 3, 0), reading(3, 3, 3)] { tracker.record(each) }
+  tracker = tracker_of([reading(0, 0, 0), reading(1, 1, 0), reading(2, 3, 0), reading(3, 3, 3)])
   expect tracker.typical_wait() == between(333_333us, 2_333_334us)
 }
 
