@@ -1,6 +1,7 @@
 import backlog { Bounds, Reading, Tracker }
 import ./helpers { at_least, between, reading }
-import ./queue { Step, queue_after }
+import ./queue { Step }
+import ./runs { Run }
 
 test "fifty thousand behind can be a second late or a day late" {
   var busy = Tracker.new(reading(0, 0, 0))
@@ -50,18 +51,12 @@ fn tightest_age(history: [Reading], item: Int, now: Moment) -> Bounds {
 }
 
 test "ages are true, and as tight as the readings allow" (before: List<Step>, steps: List<Step>) {
-  var queue = queue_after(before)
-  var tracker = Tracker.new(queue.reading(), capacity: steps.size + 3)
-  var history: List<Reading> = [queue.reading()]
-  for step in steps {
-    queue.apply(step)
-    if step is not :read { continue }
-    tracker.record(queue.reading())
-    history.push(queue.reading())
-    expect tracker.backlog() == queue.size()
-    for place, age in queue.ages() {
-      tightest = tightest_age(history, queue.left.size + place + 1, queue.now)
-      expect tracker.age_at(place) == tightest and tightest.contains(age)
+  var run = Run.new(steps, capacity: steps.size + 3, before: before)
+  while run.read_next() {
+    expect run.tracker.backlog() == run.queue.size()
+    for place, age in run.queue.ages() {
+      tightest = tightest_age(run.history, run.queue.left.size + place + 1, run.queue.now)
+      expect run.tracker.age_at(place) == tightest and tightest.contains(age)
     }
   }
 }

@@ -1,6 +1,7 @@
-import backlog { Clearing, Forecast, Reading, Tracker }
+import backlog { Forecast, Reading }
 import ./helpers { clears_in, reading, tracker_of }
-import ./queue { Queue, long_run }
+import ./queue { long_run }
+import ./runs { Run, short_window }
 
 fn forecast_after(history: [Reading], window: Duration = 5m) -> Forecast {
   tracker_of(history, window: window).forecast()
@@ -114,32 +115,32 @@ test "a forecast prints in words" {
   expect "{clears_in(1s, 2s)}" == "clears in 1s to 2s"
 }
 
-// How long `size` items will last, if there were `size_then` a time `ago`.
-fn time_left(size: Int, size_then: Int, ago: Duration) -> Duration {
-  (size * ago.micros()).ceil_div(size_then - size) * 1us
+fn size_at(totals: Reading) -> Int { totals.arrivals - totals.departures }
+
+// How long the backlog will last, at its pace since `earlier`.
+fn time_left(earlier: Reading, now: Reading) -> Duration {
+  (size_at(now) * (now.at - earlier.at).micros()).ceil_div(size_at(earlier) - size_at(now)) * 1us
 }
 
 test "times are offered just when the queue is at a new low, at its paces" (seed: Int, window: u8) {
-  var queue = Queue {}, tracker = Tracker.new(queue.reading(), window: (Int(window) + 1) * 250ms)
-  var history: List<(Reading, Int)> = [(queue.reading(), 0)]
-  for step in long_run(seed) {
-    queue.apply(step)
-    if step is not :read { continue }
-    tracker.record(queue.reading())
-    history.push((queue.reading(), queue.size()))
-    (start, size_at_start) = history.first_where(each => each.0 == tracker.window_start())
-      else panic("the window starts at a reading that was never made")
-    (before, size_before) = history.last_where(each => each.0.at < queue.now) else continue
-    has_shrunk = 0 < queue.size() < size_at_start and every index in 1..history.size {
-      (earlier, size_then) = history[index - 1]
-      if start.at <= earlier.at < history[index].0.at { queue.size() < size_then }
+  var run = Run.new(long_run(seed), window: short_window(window))
+  while run.read_next() {
+    history = run.history
+    now = run.queue.reading()
+    start = run.tracker.window_start()
+    expect history.has(start)
+
+    previous = history.last_where(each => each.at < now.at) else continue
+    has_shrunk = 0 < size_at(now) < size_at(start) and every index in 1..history.size {
+      earlier = history[index - 1]
+      if start.at <= earlier.at < history[index].at { size_at(now) < size_at(earlier) }
     }
 
-    expect (tracker.forecast() is :clears_in(_)) == has_shrunk
+    expect (run.tracker.forecast() is :clears_in(_)) == has_shrunk
     if not has_shrunk { continue }
-    by_window = time_left(queue.size(), size_at_start, queue.now - start.at)
-    by_last_step = time_left(queue.size(), size_before, queue.now - before.at)
-    expect tracker.forecast()
+    by_window = time_left(start, now)
+    by_last_step = time_left(previous, now)
+    expect run.tracker.forecast()
       == clears_in(min(by_window, by_last_step), max(by_window, by_last_step))
   }
 }

@@ -5,7 +5,8 @@ import codec
 import crc
 import random
 import ./helpers { at_least, between, draining_save, reading, tracker_of }
-import ./queue { SmallCapacity, long_run, queue_after }
+import ./queue { SmallCapacity, Step, long_run }
+import ./runs { Run, short_window }
 
 // The draining queue's save, as the first release that could save wrote it. It has to open for
 // good.
@@ -268,24 +269,14 @@ test "whichever fields a true save leaves out, it opens with true bounds or is u
   capacity: SmallCapacity,
   window: u8,
 ) {
-  var queue = queue_after([:arrive(seed.floor_mod(10)), :wait(9)]), rng = random.new(seed)
-  var tracker = Tracker.new(queue.reading(), capacity, (Int(window) + 1) * 250ms)
-  for step in long_run(seed) {
-    queue.apply(step)
-    if step is not :read { continue }
-    tracker.record(queue.reading())
-
+  before: List<Step> = [:arrive(seed.floor_mod(10)), :wait(9)]
+  var run = Run.new(long_run(seed), capacity, short_window(window), before), rng = random.new(seed)
+  while run.read_next() {
     // The run carries on from each save that opens, since a loss may only show in a later answer.
-    saved = rewritten(tracker.save("orders"), _ => rng.below(50) > 0)
-    tracker = Tracker.restore(saved, "orders") catch :unreadable { copy tracker }
-    expect tracker.latest == queue.reading()
-    for place, age in queue.ages() {
-      expect tracker.age_at(place) is some(bounds) and bounds.contains(age)
-    }
-
-    waits = queue.waits()[tracker.window_start().departures..]
-    expect (tracker.typical_wait() is none) == waits.is_empty()
-    bounds = tracker.typical_wait() else continue
-    expect bounds.contains(waits.sum(wait => wait.micros()) / waits.size * 1us)
+    saved = rewritten(run.tracker.save("orders"), _ => rng.below(50) > 0)
+    run.tracker = Tracker.restore(saved, "orders") catch :unreadable { copy run.tracker }
+    expect run.tracker.latest == run.queue.reading()
+    run.expect_true_ages()
+    run.expect_true_wait()
   }
 }

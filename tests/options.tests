@@ -1,7 +1,8 @@
 // Restoring with a new capacity or window.
 import backlog { Tracker }
 import ./helpers { between, clears_in, draining_save, reading, tracker_of }
-import ./queue { SmallCapacity, long_run, queue_after }
+import ./queue { SmallCapacity, long_run }
+import ./runs { Run, short_window }
 
 // The save of a stalled queue, with six checkpoints.
 fn stalled_save() -> List<u8> {
@@ -61,32 +62,15 @@ test "answers stay true and narrow as the options change" (
   seed: Int,
   options: List<(SmallCapacity?, u8?)>,
 ) {
-  var queue = queue_after([:arrive(seed.floor_mod(3))])
-  var tracker = Tracker.new(queue.reading(), capacity: 12, window: 20s)
-  var smallest = 12, longest_gap = 0s, greatest_age = 0s
-  for index, step in long_run(seed) {
-    queue.apply(step)
-    if step is not :read { continue }
-    longest_gap = max(longest_gap, queue.now - tracker.latest.at)
-    greatest_age = max(greatest_age, queue.ages().first() else 0s)
-    tracker.record(queue.reading())
-    if options.get(index / 25) is some((capacity, window)) {
-      length = window.map(steps => (Int(steps) + 1) * 250ms)
-      tracker = Tracker.restore(tracker.save("orders"), "orders", capacity, length)
-      smallest = min(smallest, tracker.capacity)
+  var run = Run.new(long_run(seed), capacity: 12, window: 20s, before: [:arrive(seed.floor_mod(3))])
+  while run.read_next() {
+    // Each pair of options lasts for 25 steps.
+    if options.get((run.steps_played - 1) / 25) is some((capacity, window)) {
+      run.restart(capacity, window.map(short_window))
     }
 
-    widest = max(longest_gap, greatest_age * 2 / (smallest - 2))
-    for place, age in queue.ages() {
-      bounds = tracker.age_at(place) else panic("the item is waiting")
-      expect bounds.contains(age)
-      if bounds.at_most is some(most) { expect most - bounds.at_least <= widest }
-    }
-
-    waits = queue.waits()[tracker.window_start().departures..]
-    expect (tracker.typical_wait() is none) == waits.is_empty()
-    mean = tracker.typical_wait() else continue
-    expect mean.contains(waits.sum(wait => wait.micros()) / waits.size * 1us)
-    if mean.at_most is some(most) { expect most - mean.at_least <= widest + longest_gap + 1us }
+    run.expect_true_ages()
+    run.expect_true_wait()
+    run.expect_narrow_answers()
   }
 }

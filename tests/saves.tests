@@ -1,6 +1,7 @@
 import backlog { Reading, Tracker }
 import ./helpers { at_least, between, clears_in, draining_save, reading }
-import ./queue { SmallCapacity, long_run, queue_after }
+import ./queue { SmallCapacity, long_run }
+import ./runs { Run, short_window }
 
 // Gives the draining queue's tracker its next reading, and checks the answers that follow.
 fn expect_to_go_on_draining(edit tracker: Tracker) {
@@ -55,19 +56,18 @@ test "a check that exits each minute still sees a day-long stall" {
 }
 
 test "restarts change no answer and no save" (seed: Int, capacity: SmallCapacity, window: u8) {
-  var queue = queue_after([:arrive(seed.floor_mod(10))])
-  var unbroken = Tracker.new(queue.reading(), capacity, (Int(window) + 1) * 250ms)
-  var tracker = copy unbroken
-  for step in long_run(seed) {
-    queue.apply(step)
-    if step is not :read { continue }
-    tracker = Tracker.restore(tracker.save("orders"), "orders")
-    tracker.record(queue.reading())
-    unbroken.record(queue.reading())
-    expect tracker.save("orders") == unbroken.save("orders")
-    expect tracker.typical_wait() == unbroken.typical_wait()
-    expect tracker.forecast() == unbroken.forecast()
-    for place in 0..queue.size() { expect tracker.age_at(place) == unbroken.age_at(place) }
+  var run =
+    Run.new(long_run(seed), capacity, short_window(window), before: [:arrive(seed.floor_mod(10))])
+  var restarted = copy run.tracker
+  while run.read_next() {
+    restarted = Tracker.restore(restarted.save("orders"), "orders")
+    restarted.record(run.queue.reading())
+
+    unbroken = run.tracker
+    expect restarted.save("orders") == unbroken.save("orders")
+    expect restarted.typical_wait() == unbroken.typical_wait()
+    expect restarted.forecast() == unbroken.forecast()
+    for place in 0..run.queue.size() { expect restarted.age_at(place) == unbroken.age_at(place) }
   }
 }
 

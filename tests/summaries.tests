@@ -1,6 +1,7 @@
 import backlog { Bounds, Summary, Tracker, summarize }
 import ./helpers { at_least, between, draining, reading, tracker_of }
-import ./queue { Queue, SmallCapacity, long_run, queue_after }
+import ./queue { SmallCapacity, long_run }
+import ./runs { Run }
 
 fn burst() -> Tracker {
   tracker_of([reading(0, 0, 0), reading(25, 0, 0), reading(30, 5000, 0)])
@@ -90,20 +91,13 @@ test "with nothing waiting, it prints as empty" {
   expect "{summarize([empty(), empty()])}" == "empty"
 }
 
-// A real queue, and a tracker whose latest reading is of the queue as it stands.
-data Partition { queue: Queue, tracker: Tracker }
-
-// Partitions stop at different times, and have different options. Some start with items waiting.
-fn partition(seed: Int, capacity: SmallCapacity) -> Partition {
-  var queue = queue_after([:arrive(seed.floor_mod(3))])
-  var tracker = Tracker.new(queue.reading(), capacity, capacity * 1s)
-  for step in long_run(seed) {
-    queue.apply(step)
-    if step is :read { tracker.record(queue.reading()) }
-  }
-
-  tracker.record(queue.reading())
-  Partition { queue, tracker }
+// Returns a finished run, whose latest reading is of the queue as it stands. Partitions stop at
+// different times, and have different options. Some start with items waiting.
+fn partition(seed: Int, capacity: SmallCapacity) -> Run {
+  var run = Run.new(long_run(seed), capacity, capacity * 1s, before: [:arrive(seed.floor_mod(3))])
+  while run.read_next() {}
+  run.take_reading()
+  run
 }
 
 test "a summary is true of the real queues" (runs: List<(Int, SmallCapacity)>) {

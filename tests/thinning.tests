@@ -1,39 +1,19 @@
 import backlog { Tracker }
 import ./helpers { between, reading, tracker_of }
-import ./queue { Queue, SmallCapacity, long_run }
+import ./queue { SmallCapacity, long_run }
+import ./runs { Run }
 
 test "true ages stay in bounds as checkpoints are dropped" (seed: Int, capacity: SmallCapacity) {
-  var queue = Queue {}, tracker = Tracker.new(queue.reading(), capacity)
-  for step in long_run(seed) {
-    queue.apply(step)
-    if step is not :read { continue }
-    tracker.record(queue.reading())
-    expect tracker.checkpoint_count() <= capacity
-    for place, age in queue.ages() {
-      expect tracker.age_at(place) is some(bounds) and bounds.contains(age)
-    }
+  var run = Run.new(long_run(seed), capacity)
+  while run.read_next() {
+    expect run.tracker.checkpoint_count() <= capacity
+    run.expect_true_ages()
   }
 }
 
 test "thinning only widens a range by its share of the age" (seed: Int, capacity: SmallCapacity) {
-  var queue = Queue {}, tracker = Tracker.new(queue.reading(), capacity)
-  var longest_gap = 0s, greatest_age = 0s
-  for step in long_run(seed) {
-    queue.apply(step)
-    if step is not :read { continue }
-    longest_gap = max(longest_gap, queue.now - tracker.latest.at)
-    greatest_age = max(greatest_age, queue.ages().first() else 0s)
-    tracker.record(queue.reading())
-    widest = max(longest_gap, greatest_age * 2 / (capacity - 2))
-    for place in 0..queue.size() {
-      expect tracker.age_at(place) is some(bounds)
-        and bounds.at_most is some(most)
-        and most - bounds.at_least <= widest
-    }
-
-    wait = tracker.typical_wait() else continue
-    expect wait.at_most is some(most) and most - wait.at_least <= widest + longest_gap + 1us
-  }
+  var run = Run.new(long_run(seed), capacity)
+  while run.read_next() { run.expect_narrow_answers() }
 }
 
 test "a stuck item's range never widens" {

@@ -1,6 +1,7 @@
 import backlog { Reading, Tracker }
 import ./helpers { at_least, between, reading, tracker_of }
-import ./queue { Queue, SmallCapacity, long_run }
+import ./queue { SmallCapacity, long_run }
+import ./runs { Run, short_window }
 
 test "a steady queue's typical wait is its lag" {
   var tracker = Tracker.new(reading(0, 0, 0))
@@ -56,17 +57,8 @@ test "the largest totals over the longest time don't overflow" {
 }
 
 test "the true mean wait is within the bounds" (seed: Int, capacity: SmallCapacity, window: u8) {
-  var queue = Queue {}
-  var tracker = Tracker.new(queue.reading(), capacity, (Int(window) + 1) * 250ms)
-  for step in long_run(seed) {
-    queue.apply(step)
-    if step is not :read { continue }
-    tracker.record(queue.reading())
-    waits = queue.waits()[tracker.window_start().departures..]
-    expect (tracker.typical_wait() is none) == waits.is_empty()
-    bounds = tracker.typical_wait() else continue
-    expect bounds.contains(waits.sum(wait => wait.micros()) / waits.size * 1us)
-  }
+  var run = Run.new(long_run(seed), capacity, short_window(window))
+  while run.read_next() { run.expect_true_wait() }
 }
 
 // The best that can be said of the wait of one item that has left, from every reading. The first
@@ -78,21 +70,17 @@ fn tightest_wait(history: [Reading], item: Int) -> (Duration, Duration) {
 }
 
 test "until a checkpoint is thinned, the bounds are the means of each item's" (seed: Int) {
-  var queue = Queue {}, tracker = Tracker.new(queue.reading(), capacity: 1000, window: 20s)
-  var history: List<Reading> = [queue.reading()], each_wait = List<(Duration, Duration)>()
-  for step in long_run(seed) {
-    queue.apply(step)
-    if step is not :read { continue }
-    tracker.record(queue.reading())
-    history.push(queue.reading())
-    for index in each_wait.size..queue.left.size {
-      each_wait.push(tightest_wait(history, index + 1))
+  var run = Run.new(long_run(seed), capacity: 1000, window: 20s)
+  var each_wait = List<(Duration, Duration)>()
+  while run.read_next() {
+    for index in each_wait.size..run.queue.left.size {
+      each_wait.push(tightest_wait(run.history, index + 1))
     }
 
-    recent = each_wait[tracker.window_start().departures..]
+    recent = each_wait[run.tracker.window_start().departures..]
     if recent.is_empty() { continue }
-    at_least = recent.sum(wait => wait.0.micros()) / recent.size
-    at_most = recent.sum(wait => wait.1.micros()).ceil_div(recent.size)
-    expect tracker.typical_wait() == between(at_least * 1us, at_most * 1us)
+    least = recent.sum(wait => wait.0.micros()) / recent.size
+    most = recent.sum(wait => wait.1.micros()).ceil_div(recent.size)
+    expect run.tracker.typical_wait() == between(least * 1us, most * 1us)
   }
 }
