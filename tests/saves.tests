@@ -83,6 +83,30 @@ test "the wrong queue's reason gives the saved name" {
   expect Tracker.restore(draining_save(), name) fails :wrong_queue("orders")
 }
 
+test "a save that's cut short or lengthened is unreadable" {
+  name = each("orders", "other")
+  saved = draining_save()
+  for size in 0..saved.size {
+    expect Tracker.restore(saved[..size], name) fails :unreadable
+  }
+
+  for byte in 0..256 {
+    expect Tracker.restore(saved + [u8(byte)], name) fails :unreadable
+  }
+}
+
+test "a save with any one byte changed is unreadable" {
+  name = each("orders", "other")
+  saved = draining_save()
+  for at in 0..saved.size {
+    for flip in 1..256 {
+      var damaged = copy saved
+      damaged[at] ^= u8(flip)
+      expect Tracker.restore(damaged, name) fails :unreadable
+    }
+  }
+}
+
 test "both reasons print" {
   (saved, why) = each(
     (List<u8>(), "the save is unreadable"),
