@@ -63,35 +63,72 @@ test "an unknown version is unreadable" {
   expect Tracker.restore(saved, "orders") fails :unreadable
 }
 
+// Ways to break the claims under the types Tracker, Curve, Window and Waits.
+type Breach =
+  | negative_backlog
+  | more_checkpoints_than_capacity
+  | capacity_under_three
+  | no_checkpoints
+  | checkpoint_total_negative
+  | checkpoint_kept_after_its_items_left
+  | checkpoint_total_falls
+  | checkpoint_time_goes_back
+  | newest_checkpoint_is_not_latest
+  | no_previous_though_time_has_passed
+  | previous_is_not_earlier
+  | previous_total_above_latest
+  | previous_before_window_start
+  | window_has_no_length
+  | window_has_not_moved_on
+  | marks_too_close
+  | no_marks
+  | new_mark_overdue
+  | mark_total_above_latest
+  | low_point_negative
+  | low_point_above_own_backlog
+  | low_point_above_previous_backlog
+  | wait_count_is_not_departures
+  | waits_negative
+  | waits_lower_end_above_upper
+  | waits_longer_than_possible
+
+fn RawTracker.apply(edit self, breach: Breach) {
+  match breach {
+    :negative_backlog => @latest.departures = 1101
+    :more_checkpoints_than_capacity => @capacity = 3
+    :capacity_under_three => {
+      @capacity = 2
+      @curve = [point(0, 0), point(30, 1100)]
+    }
+    :no_checkpoints => @curve.clear()
+    :checkpoint_total_negative => @curve[0].arrivals = -1
+    :checkpoint_kept_after_its_items_left => @curve[1].arrivals = 600
+    :checkpoint_total_falls => @curve[2].arrivals = 899
+    :checkpoint_time_goes_back => @curve[2].at = Moment.from_seconds(9)
+    :newest_checkpoint_is_not_latest => @curve[3].arrivals = 1101
+    :no_previous_though_time_has_passed => @previous = none
+    :previous_is_not_earlier => @previous = @latest
+    :previous_total_above_latest => @previous = reading(20, 1101, 300)
+    :previous_before_window_start => @previous = reading(9, 1000, 300)
+    :window_has_no_length => @window.length = 0s
+    :window_has_not_moved_on => @window.length = 10s
+    :marks_too_close => @window.length = 81s
+    :no_marks => @window.marks.clear()
+    :new_mark_overdue => @window.marks.truncate(2)
+    :mark_total_above_latest => @window.marks[1].reading.arrivals = 1101
+    :low_point_negative => @window.marks[1].lowest_backlog = -1
+    :low_point_above_own_backlog => @window.marks[1].lowest_backlog = 701
+    :low_point_above_previous_backlog => @window.marks[0].lowest_backlog = 701
+    :wait_count_is_not_departures => @window.marks[0].waits_since.count = 599
+    :waits_negative => @window.marks[0].waits_since.at_least = -1
+    :waits_lower_end_above_upper => @window.marks[0].waits_since.at_least = 15_000_000_001
+    :waits_longer_than_possible => @window.marks[0].waits_since.at_most = i128.max_value()
+  }
+}
+
 test "a save that breaks a tracker's rules is unreadable, whatever its checksum" {
   var raw = raw_draining()
-  match each(0..24) {
-    0 => raw.latest.departures = 1101
-    1 => raw.capacity = 3
-    2 => raw = RawTracker { ..raw, capacity: 2, curve: [point(0, 0), point(30, 1100)] }
-    3 => raw.curve.clear()
-    4 => raw.curve[0].arrivals = -1
-    5 => raw.curve[1].arrivals = 600
-    6 => raw.curve[2].arrivals = 899
-    7 => raw.curve[2].at = Moment.from_seconds(9)
-    8 => raw.curve[3].arrivals = 1101
-    9 => raw.previous = none
-    10 => raw.previous = raw.latest
-    11 => raw.previous = reading(20, 1101, 300)
-    12 => raw.previous = reading(9, 1000, 300)
-    13 => raw.window.length = 0s
-    14 => raw.window.length = 10s
-    15 => raw.window.length = 81s
-    16 => raw.window.marks.clear()
-    17 => raw.window.marks.truncate(2)
-    18 => raw.window.marks[1].reading.arrivals = 1101
-    19 => raw.window.marks[1].lowest_backlog = each(-1, 701)
-    20 => raw.window.marks[0].lowest_backlog = 701
-    21 => raw.window.marks[0].waits_since.count = 599
-    22 => raw.window.marks[0].waits_since.at_least = each(-1, 15_000_000_001)
-    else => raw.window.marks[0].waits_since.at_most = i128.max_value()
-  }
-
+  raw.apply(each(Breach.all))
   expect Tracker.restore(forged(raw), each("orders", "other")) fails :unreadable
   expect Tracker.restore(forged(raw), "orders", capacity: 256, window: 1h) fails :unreadable
 }
