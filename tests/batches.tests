@@ -1,67 +1,34 @@
 // What README.md says about the forecast for a consumer or a producer that works in batches.
-import backlog { Forecast, Reading, Tracker }
+import backlog { Forecast, Tracker }
 import ./helpers { clears_in, reading }
+import ./schedules { Flow, Positive, Schedule, Side }
 
-type Positive = Int where 1 <= it <= 200
+const longest_micros = 1 << 60  // The most that a Duration holds.
 
-// A `batch` of items moves each `period`. At time 0, it's `phase` since the last one.
-data Flow { batch: Int, period: Duration, phase: Duration = 0s }
-
-fn Flow.total_by(self, time: Duration) -> Int {
-  (time + @phase).micros() / @period.micros() * @batch
-}
-
-// A regular queue, with `waiting` items in it at time 0.
-data Schedule { waiting: Int, arriving: Flow, leaving: Flow }
-
-fn Schedule.reading_at(self, time: Duration) -> Reading {
-  Reading {
-    at: Moment.epoch() + time,
-    arrivals: @waiting + @arriving.total_by(time),
-    departures: @leaving.total_by(time),
-  }
-}
-
-// Returns the forecast at each of `count` readings after the one at time 0.
-fn Schedule.forecasts(self, gap: Duration, count: Int, window: Duration = 5m) -> List<Forecast> {
-  var tracker = Tracker.new(@reading_at(0s), window: window), results = List<Forecast>()
-  for number in 1..=count {
-    tracker.record(@reading_at(gap * number))
-    results.push(tracker.forecast())
-  }
-
-  results
-}
-
-// Returns the shortest gap between readings that README.md says keeps the forecast steady.
-fn Schedule.advised_gap(self) -> Duration {
-  // A gap can hold almost a batch more than its share of arrivals, and almost a batch less than its
-  // share of departures.
-  fall = @leaving.batch + @arriving.batch
-
-  // The backlog falls by `net` in the product of the two periods.
-  (period_in, period_out) = (@arriving.period.micros(), @leaving.period.micros())
-  net = @leaving.batch * period_in - @arriving.batch * period_out
-  micros = (fall * period_in).mul_div(period_out, net, :ceiling) else panic("it's too long")
-  micros * 1us
-}
-
-const example = Schedule {
+// The queue that README.md describes under "Batches", whose backlog falls by 20 a second.
+const batched_consumer = Schedule {
   waiting: 1_000_000,
   arriving: Flow { batch: 1, period: 10ms },
   leaving: Flow { batch: 3600, period: 30s },
 }
 
+fn gives_time(forecast: Forecast) -> Bool { forecast is :clears_in(_) }
+
+fn shows_no_progress(forecast: Forecast) -> Bool { forecast is :not_draining | :just_turned }
+
+// ## Keeping the forecast steady for a backlog that's falling
+
 test "readings that are only a little rarer than batches give a forecast that comes and goes" {
-  for index, forecast in example.forecasts(45s, 40) {
+  for index, forecast in batched_consumer.forecasts(45s, 40) {
     expect if index % 2 == 0 { forecast is :not_draining } else { forecast is :clears_in(_) }
   }
 }
 
 test "readings every three minutes or so keep that forecast steady" {
-  lumpy = Schedule { ..example, arriving: Flow { batch: 100, period: 1s } }
-  expect example.advised_gap() == 180.05s and lumpy.advised_gap() == 185s
-  expect each(example, lumpy).forecasts(each(180..240) * 1s, 40).all(each => each is :clears_in(_))
+  lumpy = Schedule { ..batched_consumer, arriving: Flow { batch: 100, period: 1s } }
+  expect batched_consumer.advised_gap() == 180.05s and lumpy.advised_gap() == 185s
+  queue = each(batched_consumer, lumpy)
+  expect queue.forecasts(each(180..240) * 1s, 40).all(gives_time)
 }
 
 test "readings every 15s are too close for a slow queue, and the advised gap is steady" {
@@ -77,7 +44,7 @@ test "readings every 15s are too close for a slow queue, and the advised gap is 
 
   slow.waiting = 10_000
   gap = slow.advised_gap().micros().ceil_div(1_000_000) * 1s
-  expect gap == 26s and slow.forecasts(gap, 600).all(each => each is :clears_in(_))
+  expect gap == 26s and slow.forecasts(gap, 600).all(gives_time)
 }
 
 test "a gap in which the backlog falls by just over a batch of departures can be too short" {
@@ -91,13 +58,6 @@ test "a gap in which the backlog falls by just over a batch of departures can be
   expect slow.reading_at(239s * 161) == reading(38_479, 15_497, 6727)
   expect slow.forecasts(239s, 161).last() == :not_draining
   expect slow.advised_gap() > 239s
-}
-
-// One side of a queue, in ticks. A batch of 1 is an item that moves by itself.
-data Side { batch: u8, period: Positive, phase: u8 }
-
-fn Side.flow(self, tick: Duration) -> Flow {
-  Flow { batch: @batch, period: tick * @period, phase: tick * (@phase % @period) }
 }
 
 test "readings at the advised gap or more each give a time, at any regular rates" (
@@ -123,20 +83,23 @@ test "readings at the advised gap or more each give a time, at any regular rates
     tracker.record(queue.reading_at(time))
 
     // If it only fell by one in a long gap, the end may be further off than a Duration holds.
-    may_be_too_long = i128(tracker.backlog()) * (gap + tick * 255).micros() > 1 << 60
+    may_be_too_long = i128(tracker.backlog()) * (gap + tick * 255).micros() > longest_micros
     expect tracker.forecast() is :clears_in(_)
       or (tracker.forecast() is :barely_draining and may_be_too_long)
   }
 }
 
+// ## Ruling out a time for a backlog that isn't falling
+
 test "a consumer that falls further behind with every batch gets no clearing time" {
-  // Each 30s brings 3,000 items and takes away 2,900.
-  gap = each(1, 7, 10, 15, 45)
-  var tracker = Tracker.new(reading(0, 50_000, 0))
-  for second in gap..=3600 by gap {
-    tracker.record(reading(second, 50_000 + second * 100, second / 30 * 2900))
-    expect tracker.forecast() is :not_draining | :just_turned
+  growing = Schedule {
+    waiting: 50_000,
+    arriving: Flow { batch: 100, period: 1s },
+    leaving: Flow { batch: 2900, period: 30s },
   }
+
+  gap = each(1s, 7s, 10s, 15s, 45s)
+  expect growing.forecasts(gap, 1h / gap).all(shows_no_progress)
 }
 
 test "a consumer that isn't catching up gets no time, if the window spans its batches" (
@@ -149,43 +112,30 @@ test "a consumer that isn't catching up gets no time, if the window spans its ba
 ) {
   period = readings_per_batch * gap
   batch = max(rate * period - shortfall, 0)
-  first = reading(began, 1 + began * rate, began / period * batch)
-  var tracker = Tracker.new(first, window: (period + slack) * 1s)
-  for second in began + gap..=began + 5 * period by gap {
-    tracker.record(reading(second, 1 + second * rate, second / period * batch))
-
-    // A tracker that starts partway through a batch hasn't seen a dip to compare its first with.
-    if began % period == 0 or second >= began + period {
-      expect tracker.forecast() is :not_draining | :just_turned
-    }
-  }
-}
-
-// Whether any reading in an hour gives a time, if 100 items a second arrive and too few leave.
-fn is_ever_clearing(batch: Int, period: Int, gap: Int, window: Duration) -> Bool {
-  var tracker = Tracker.new(reading(0, 1, 0), window: window)
-  for second in gap..=3600 by gap {
-    tracker.record(reading(second, 1 + second * 100, second / period * batch))
-    if tracker.forecast() is :clears_in(_) { return true }
+  queue = Schedule {
+    waiting: 1,
+    arriving: Flow { batch: rate, period: 1s },
+    leaving: Flow { batch, period: period * 1s },
   }
 
-  false
+  window = (period + slack) * 1s
+  forecasts = queue.forecasts(gap * 1s, 5 * readings_per_batch, window, start: Int(began) * 1s)
+
+  // A tracker that starts partway through a batch hasn't seen a dip to compare its first with.
+  too_soon = if began % period == 0 { 0 } else { readings_per_batch - 1 }
+  expect forecasts[too_soon..].all(shows_no_progress)
 }
 
 test "a growing backlog can still get a time if the window misses the dip before" {
-  expect is_ever_clearing(50_000, period: 600, gap: 10, window: 5m)
-  expect not is_ever_clearing(50_000, period: 600, gap: 10, window: 10m)
-  expect is_ever_clearing(2900, period: 30, gap: 28, window: 5m)
-  expect not is_ever_clearing(2900, period: 30, gap: 15, window: 5m)
-}
+  arriving = Flow { batch: 100, period: 1s }
+  rare = Schedule { waiting: 1, arriving, leaving: Flow { batch: 50_000, period: 10m } }
+  expect rare.forecasts(10s, 1h / 10s, window: 5m).any(gives_time)
+  expect not rare.forecasts(10s, 1h / 10s, window: 10m).any(gives_time)
 
-// Returns the time that README.md says the window has to span, and the gap has to divide, to rule
-// out a time for a growing backlog.
-fn Schedule.cycle(self) -> Duration {
-  if @arriving.batch == 1 { return @leaving.period }
-  if @leaving.batch == 1 { return @arriving.period }
-  (period_in, period_out) = (@arriving.period.micros(), @leaving.period.micros())
-  period_in / period_in.gcd(period_out) * period_out * 1us
+  // Readings 28s apart drift against the batches.
+  frequent = Schedule { waiting: 1, arriving, leaving: Flow { batch: 2900, period: 30s } }
+  expect frequent.forecasts(28s, 1h / 28s, window: 5m).any(gives_time)
+  expect not frequent.forecasts(15s, 1h / 15s, window: 5m).any(gives_time)
 }
 
 test "an hourly producer's growing backlog gets times, until the window spans its cycle" {
@@ -201,11 +151,11 @@ test "an hourly producer's growing backlog gets times, until the window spans it
 
   expect hourly.reading_at(7190s) == reading(7190, 800_000, 719_000)
   expect hourly.forecasts(10s, 719).last() == clears_in(810s, 810s)
-  expect hourly.forecasts(10s, 8640).count(each => each is :clears_in(_)) == 7949
+  expect hourly.forecasts(10s, 8640).count(gives_time) == 7949
 
   // The forecast at 3600s is the 360th.
   day = hourly.forecasts(10s, 8640, window: hourly.cycle())
-  expect day[359..].all(each => each is :not_draining | :just_turned)
+  expect day[359..].all(shows_no_progress)
   expect hourly.cycle() == 1h
 }
 
@@ -227,7 +177,7 @@ test "a regular backlog that isn't falling gets no time, once the window has spa
   gap = queue.cycle() / readings_per_cycle
   window = queue.cycle() + tick * Int(slack)
   for index, forecast in queue.forecasts(gap, 5 * readings_per_cycle, window) {
-    if gap * (index + 1) >= queue.cycle() { expect forecast is :not_draining | :just_turned }
+    if gap * (index + 1) >= queue.cycle() { expect shows_no_progress(forecast) }
   }
 }
 
@@ -239,8 +189,8 @@ test "if both sides work in batches, the cycle is longer than the time between e
   }
 
   // These are the forecasts from the end of the first hour on.
-  expect growing.forecasts(1m, 600, window: 30m)[59..].any(each => each is :clears_in(_))
-  expect not growing.forecasts(1m, 600, window: 1h)[59..].any(each => each is :clears_in(_))
+  expect growing.forecasts(1m, 600, window: 30m)[59..].any(gives_time)
+  expect not growing.forecasts(1m, 600, window: 1h)[59..].any(gives_time)
   expect growing.cycle() == 1h
 }
 
