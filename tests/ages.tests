@@ -1,5 +1,5 @@
 import backlog { Bounds, Reading, Tracker }
-import ./helpers { at_least, between, reading }
+import ./helpers { at_least, between, draining, reading }
 import ./queue { Step }
 import ./runs { Run }
 
@@ -13,6 +13,14 @@ test "fifty thousand behind can be a second late or a day late" {
   stuck.record(reading(1, 50_000, 0))
   stuck.record(reading(86_401, 50_000, 0))
   expect stuck.backlog() == 50_000 and stuck.oldest_age() == between(24h, 24h + 1s)
+}
+
+test "each place has the age of the items that arrived between the same two readings" {
+  tracker = draining()
+  for place in [tracker.backlog() / 2, 299] { expect tracker.age_at(place) == between(20s, 30s) }
+  for place in [300, 399] { expect tracker.age_at(place) == between(10s, 20s) }
+  for place in [400, 499] { expect tracker.age_at(place) == between(0s, 10s) }
+  expect tracker.age_at(500) is none
 }
 
 test "there's no age where there's no item" {

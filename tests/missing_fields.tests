@@ -44,6 +44,16 @@ test "a sum of waits that leaves out one of its bounds keeps the other" {
   expect Tracker.restore(without_field(draining_save(), name), "orders").typical_wait() == wait
 }
 
+test "an upper end that was left out comes back once the window has passed those marks" {
+  var tracker = Tracker.restore(without_field(draining_save(), "at_most"), "orders")
+  tracker.record(reading(40, 1200, 1000))
+  expect tracker.typical_wait() == at_least(14_285_714us)
+  tracker.record(reading(50, 1200, 1200))
+  expect tracker.typical_wait() == at_least(13_333_333us)
+  tracker.record(reading(60, 1200, 1200))
+  expect tracker.typical_wait() == between(5s, 25s)
+}
+
 test "a save can only leave out `previous` if it's none, and `count` if it's 0" {
   name = each("previous", "count")
   expect Tracker.restore(without_field(draining_save(), name), "orders") fails :unreadable

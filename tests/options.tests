@@ -58,6 +58,17 @@ test "a new window gives no clearing time until time passes" {
   expect tracker.typical_wait() == between(20s, 30s) and tracker.forecast() == :too_early
 }
 
+test "a new window forgets the readings before it, but starts from an empty queue's low point" {
+  saved = tracker_of([reading(0, 0, 0), reading(10, 5, 5)]).save("orders")
+  var tracker = Tracker.restore(saved, "orders", window: 60s)
+  expect tracker.forecast() == :empty and tracker.typical_wait() is none
+  tracker.record(reading(10, 8, 5))
+  expect tracker.forecast() == :too_early and tracker.oldest_age() == between(0s, 0s)
+  tracker.record(reading(20, 8, 6))
+  expect tracker.forecast() == :just_turned and tracker.oldest_age() == between(10s, 10s)
+  expect tracker.typical_wait() == between(0s, 10s)
+}
+
 test "answers stay true and narrow as the options change" (
   seed: Int,
   options: List<(SmallCapacity?, u8?)>,

@@ -31,6 +31,19 @@ test "a refused reading says why, and changes nothing" {
   expect tracker.latest == reading(10, 20, 5)
 }
 
+test "a reading that's wrong in several ways is refused for the first of them" {
+  (bad, why) = each(
+    (reading(9, -1, 4), Refusal.negative_total),
+    (reading(9, 3, 4), Refusal.negative_backlog),
+    (reading(9, 19, 4), Refusal.time_went_back),
+    (reading(11, 19, 4), Refusal.arrivals_went_back),
+  )
+
+  var tracker = Tracker.new(reading(10, 20, 5))
+  expect tracker.record(bad) fails refusal and refusal == why
+  expect tracker.backlog() == 15
+}
+
 test "a reading may repeat the last one, or share its time" {
   var tracker = Tracker.new(reading(10, 20, 5))
   tracker.record(reading(10, 20, 5))

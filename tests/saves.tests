@@ -1,5 +1,5 @@
 import backlog { Reading, Tracker }
-import ./helpers { at_least, between, clears_in, draining_save, reading }
+import ./helpers { at_least, between, clears_in, draining, draining_save, reading }
 import ./queue { SmallCapacity, long_run }
 import ./runs { Run, short_window }
 
@@ -81,6 +81,14 @@ test "a save opens under its own name, whatever that is, and no other" (name: Te
 test "the wrong queue's reason gives the saved name" {
   name = each("Orders", "", "orders ")
   expect Tracker.restore(draining_save(), name) fails :wrong_queue("orders")
+}
+
+test "an accent is part of a name, and so is the way that it's written" {
+  name = "caf\u{e9}"
+  saved = draining().save(name)
+  expect Tracker.restore(saved, name).backlog() == 500
+  other = each("cafe", "cafe\u{301}")
+  expect Tracker.restore(saved, other) fails :wrong_queue(given) and given == name
 }
 
 test "a save that's cut short or lengthened is unreadable" {

@@ -27,6 +27,13 @@ test "an empty queue has a position, but is never furthest behind" {
   expect summarize([empty(), burst()]) == waiting(5000, between(0s, 5s), 1)
 }
 
+test "a queue whose items have only just come is further behind than an empty one" {
+  unused = tracker_of([reading(0, 0, 0)])
+  just_filled = tracker_of([reading(0, 0, 0), reading(0, 3, 0)])
+  expect "{summarize([unused, just_filled])}"
+    == "3 waiting, oldest 0s to 0s, queue 1 furthest behind"
+}
+
 test "a tracker that's listed twice counts twice, and the first wins the tie" {
   twice = draining()
   expect summarize([empty(), twice, twice]) == waiting(1000, between(20s, 30s), 1)

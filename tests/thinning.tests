@@ -51,6 +51,15 @@ test "the checkpoint between the closest neighbors is dropped" {
   expect tracker.age_at(4) == between(0s, 46s)
 }
 
+test "of two checkpoints that tie, the older goes, both on a reading and on restoring" {
+  history = List.filled_by(5, index => reading(10 * index, 10 * index, 0))
+  restored = Tracker.restore(tracker_of(history).save("orders"), "orders", capacity: 4)
+  tracker = each(tracker_of(history, capacity: 4), restored)
+  expect tracker.oldest_age() == between(30s, 40s)
+  expect tracker.age_at(10) == between(10s, 30s) and tracker.age_at(29) == between(10s, 30s)
+  expect tracker.age_at(30) == between(0s, 10s)
+}
+
 test "checkpoints go when their items have left" {
   var tracker = Tracker.new(reading(0, 0, 0))
   for second in 1..=100 { tracker.record(reading(second, second, 0)) }
