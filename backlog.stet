@@ -31,7 +31,11 @@ pub type Capacity = Int where it >= 3
 // Follows one queue. All of its answers are as of the latest reading.
 pub type Tracker {
   pub readonly latest: Reading,
-  pub readonly previous: Reading?,  // The last reading with an earlier time than the latest.
+
+  // The last reading with an earlier time than the latest. A new window forgets it, so there's none
+  // until time has passed since `window_start()`.
+  pub readonly previous: Reading?,
+
   pub readonly capacity: Capacity,
   curve: Curve,
   window: Window,

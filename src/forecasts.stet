@@ -3,7 +3,7 @@ import ./readings { Reading, backlog_at, is_possible }
 
 pub type Forecast =
   | empty
-  | too_early  // No time has passed since the first reading, so there's no pace to go by.
+  | too_early  // No time has passed since the window's start, so there's no pace to go by.
   | not_draining
   | just_turned      // It has fallen since the previous reading, but not below the window's low.
   | barely_draining  // It would take longer than a Duration can hold, which is some 36,000 years.

@@ -12,13 +12,16 @@ const longest_wait = 1 << 60
 
 // Bounds on the sum of the waits of `count` items, in microseconds. As in Bounds, there's no
 // `at_most` if one of those items has no earliest time of arrival. A save that leaves out a field
-// is read with its default, so a bound's default has to be true of any items.
+// is read with its default, so a bound's default has to be true of any items. AGENTS.md has the
+// history of `at_most`'s, which is what saved/0002 is about.
 pub type Waits { pub readonly count: Int = 0, at_least: i128 = 0, at_most: i128? = none }
   claim 0 <= @at_least <= @count * longest_wait
   claim if @at_most is some(most) { @at_least <= most <= @count * longest_wait }
 
 pub Waits is Bytes
 
+// Returns the sum of no items' waits, which is exactly 0. `Waits {}` isn't the same: it has no
+// upper end, and nor would any sum that began with it.
 pub fn no_waits() -> Waits { Waits { count: 0, at_least: 0, at_most: 0 } }
 
 // Bounds the waits of the items that left between two readings. The curve has to reach `now`.

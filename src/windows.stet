@@ -4,7 +4,11 @@ import bytes { Bytes }
 import ./readings { Reading, backlog_at, in_order, is_possible }
 import ./waits { Waits, no_waits }
 
-// Marks are at least this fraction of a window apart, which limits how many there are.
+// Marks are at least an eighth of a window apart, so there are at most nine: the one that the
+// window starts at, and eight that are less than a window old.
+//
+// The claims spell out 8 and 9 on purpose. README.md promises those numbers, and every save is
+// tested against them, so a change to this constant has to fail a proof and not move the rules.
 const steps_per_window = 8
 
 pub type WindowLength = Duration where it > 0s
