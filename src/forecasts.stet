@@ -1,6 +1,10 @@
 // When the backlog will clear, if it goes on falling as it has been.
 import ./readings { Reading, backlog_at, is_possible }
 
+// The most microseconds that a Duration holds. `longest_wait` in waits.stet is the same number, but
+// is kept apart, since it's one of the rules that saves are tested against.
+const longest_duration = 1 << 60
+
 pub type Forecast =
   | empty
   | too_early  // No time has passed since the window's start, so there's no pace to go by.
@@ -55,7 +59,7 @@ fn time_to_clear(earlier: Reading, now: Reading) -> Duration? {
   drained = backlog_at(earlier) - backlog_at(now)
   micros = try (now.at - earlier.at).micros().mul_div(backlog_at(now), drained, :ceiling)
   prove is_gone_after(earlier, now, micros) and not is_gone_after(earlier, now, micros - 1)
-  prove if micros > 1 << 60 { (1 << 60) * drained <= (micros - 1) * drained }
+  prove if micros > longest_duration { longest_duration * drained <= (micros - 1) * drained }
   Duration.checked_from_micros(micros)
 }
 
@@ -72,7 +76,7 @@ pub spec fn clears_at(earlier: Reading, now: Reading, time: Duration) -> Bool {
 
 // Whether, at that pace, the backlog outlasts the longest Duration.
 pub spec fn is_too_slow(earlier: Reading, now: Reading) -> Bool {
-  not is_gone_after(earlier, now, 1 << 60)
+  not is_gone_after(earlier, now, longest_duration)
 }
 
 spec fn is_gone_after(earlier: Reading, now: Reading, micros: Int) -> Bool {
