@@ -85,12 +85,14 @@ pub fn Tracker.new(first: Reading, capacity: Capacity = 256, window: WindowLengt
   }
 
   claim every arrived: [Moment] {
-    if succeeds and is_true_count(first.at, first.arrivals, arrived) { result.agrees_with(arrived) }
+    if succeeds and is_true_count(first.at, first.arrivals, arrived) {
+      result.arrivals_agree_with(arrived)
+    }
   }
 
   claim every truth: Truth {
     if succeeds and is_causal(truth) and is_true_reading(first, truth) {
-      result.waits_agree_with(truth)
+      result.arrivals_and_waits_agree_with(truth)
     }
   }
 
@@ -155,19 +157,19 @@ pub fn Tracker.record(edit self, reading: Reading) fails Refusal {
   // A range is only as wide as a gap between readings, or as its share of the oldest item's age.
   claim every width: Int {
     if succeeds
-        and (old self).no_wider_than(width)
+        and (old self).ages_no_wider_than(width)
         and (reading.at - old @latest.at).micros() <= width
         and if @oldest_age() is some(age) {
           2 * age.at_least.micros() < (width + 1) * (@capacity - 2)
         } {
-      @no_wider_than(width)
+      @ages_no_wider_than(width)
     }
   }
 
   // A wait's range is wider than an age's by the gap in which the item left.
   claim every width: Int {
     every gap: Duration {
-      if (old self).no_wider_than(width)
+      if (old self).ages_no_wider_than(width)
           and (old self).waits_no_wider_than(width + gap.micros())
           and reading.at - old @latest.at <= gap
           and gap.micros() <= width {
@@ -181,14 +183,15 @@ pub fn Tracker.record(edit self, reading: Reading) fails Refusal {
 
   // All that the tracker remembers stays true.
   claim every arrived: [Moment] {
-    if (old self).agrees_with(arrived) and is_true_count(reading.at, reading.arrivals, arrived) {
-      @agrees_with(arrived)
+    if (old self).arrivals_agree_with(arrived)
+        and is_true_count(reading.at, reading.arrivals, arrived) {
+      @arrivals_agree_with(arrived)
     }
   }
 
   claim every truth: Truth {
-    if (old self).waits_agree_with(truth) and is_true_reading(reading, truth) {
-      @waits_agree_with(truth)
+    if (old self).arrivals_and_waits_agree_with(truth) and is_true_reading(reading, truth) {
+      @arrivals_and_waits_agree_with(truth)
     }
   }
 
@@ -228,7 +231,7 @@ pub fn Tracker.oldest_age(self) -> Bounds? {
 pub fn Tracker.age_at(self, place: Int) -> Bounds? {
   claim (result is not none) == (0 <= place < @backlog())
   claim every arrived: [Moment] {
-    if @agrees_with(arrived) and result is some(age) {
+    if @arrivals_agree_with(arrived) and result is some(age) {
       age.contains(@latest.at - arrived[@latest.departures + place])
     }
   }
@@ -407,22 +410,25 @@ internal spec fn Tracker.began_with(self, arrivals: Int) -> Bool {
     }
 }
 
-internal spec fn Tracker.no_wider_than(self, width: Int) -> Bool { @curve.no_wider_than(width) }
+internal spec fn Tracker.ages_no_wider_than(self, width: Int) -> Bool {
+  @curve.no_wider_than(width)
+}
 
 internal spec fn Tracker.waits_no_wider_than(self, width: Int) -> Bool {
   @window.no_wider_than(width)
 }
 
-// Whether all that the tracker remembers is true of items that really arrived at these times.
-internal spec fn Tracker.agrees_with(self, arrived: [Moment]) -> Bool {
+// Whether every checkpoint is true of items that really arrived at these times.
+internal spec fn Tracker.arrivals_agree_with(self, arrived: [Moment]) -> Bool {
   @curve.agrees_with(arrived)
 }
 
-// The same, and of when they really left.
-internal spec fn Tracker.waits_agree_with(self, truth: Truth) -> Bool {
+// Whether the checkpoints, the latest reading and each mark's sum of waits are all true of items
+// that really came and went at these times.
+internal spec fn Tracker.arrivals_and_waits_agree_with(self, truth: Truth) -> Bool {
   is_causal(truth)
     and is_true_reading(@latest, truth)
-    and @agrees_with(truth.arrived)
+    and @arrivals_agree_with(truth.arrived)
     and every mark in @window.marks {
       mark.waits_since.covers(total_wait(truth, mark.reading.departures, @latest.departures))
     }

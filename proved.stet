@@ -108,7 +108,7 @@ pub fn ages_are_true(
 
   var tracker = Tracker.new(first, capacity, window)
   for event in later {
-    invariant tracker.agrees_with(arrived)
+    invariant tracker.arrivals_agree_with(arrived)
 
     apply(edit tracker, event)
   }
@@ -134,7 +134,7 @@ pub fn typical_wait_is_true(
   var tracker = Tracker.new(first, capacity, window)
   for event in later {
     invariant every truth: Truth {
-      if are_true(first, later, truth) { tracker.waits_agree_with(truth) }
+      if are_true(first, later, truth) { tracker.arrivals_and_waits_agree_with(truth) }
     }
 
     apply(edit tracker, event)
@@ -258,7 +258,7 @@ pub fn ranges_are_narrow(
       and run.longest_gap >= 0s
       and run.greatest_age >= 0s
     invariant every width: Int {
-      if allows(run, width) { run.tracker.no_wider_than(width) }
+      if allows(run, width) { run.tracker.ages_no_wider_than(width) }
     }
 
     invariant every width: Int {
@@ -273,7 +273,7 @@ pub fn ranges_are_narrow(
   }
 
   prove allows(run, widest(run))
-  prove run.tracker.no_wider_than(widest(run))
+  prove run.tracker.ages_no_wider_than(widest(run))
   prove run.tracker.waits_no_wider_than(widest(run) + run.longest_gap.micros())
   run
 }
