@@ -25,6 +25,8 @@ pub type RestoreError = saves.RestoreError
 pub type Summary = summaries.Summary
 pub type WindowLength = windows.WindowLength
 
+// ## The tracker
+
 // Three is the fewest that can hold one checkpoint on each side of the oldest item, and the newest.
 pub type Capacity = Int where it >= 3
 
@@ -63,11 +65,11 @@ pub type Tracker {
     @window.start().reading.at == @latest.at
   }
 
-// A tracker that's read is tested against the claims on it and on its parts. The names of their
-// fields are part of the format, which README.md gives.
-Tracker is Bytes
+fn checkpoint_of(reading: Reading) -> Checkpoint {
+  Checkpoint { at: reading.at, arrivals: reading.arrivals }
+}
 
-data Save is Bytes { name: Text, tracker: Tracker }
+// ## Taking readings
 
 // Starts from a first reading. `capacity` is the most checkpoints to keep, and `window` is how far
 // back the typical wait and the forecast look.
@@ -211,6 +213,8 @@ pub fn Tracker.record(edit self, reading: Reading) fails Refusal {
   @latest = reading
 }
 
+// ## Answers
+
 // Returns the number of items that are waiting.
 pub fn Tracker.backlog(self) -> Int {
   claim result == @latest.arrivals - @latest.departures
@@ -291,6 +295,77 @@ pub fn Tracker.checkpoint_count(self) -> Int {
   @curve.points.size
 }
 
+// ## Words for claims about readings and answers
+
+// Whether every checkpoint is true of items that really arrived at these times.
+internal spec fn Tracker.arrivals_agree_with(self, arrived: [Moment]) -> Bool {
+  @curve.agrees_with(arrived)
+}
+
+// Whether the checkpoints, the latest reading and each mark's sum of waits are all true of items
+// that really came and went at these times.
+internal spec fn Tracker.arrivals_and_waits_agree_with(self, truth: Truth) -> Bool {
+  is_causal(truth)
+    and is_true_reading(@latest, truth)
+    and @arrivals_agree_with(truth.arrived)
+    and every mark in @window.marks {
+      mark.waits_since.covers(total_wait(truth, mark.reading.departures, @latest.departures))
+    }
+}
+
+// Whether the only items with no earliest time of arrival are the first `arrivals` of them.
+internal spec fn Tracker.began_with(self, arrivals: Int) -> Bool {
+  max(@curve.points[0].arrivals, @latest.departures) == max(arrivals, @latest.departures)
+    and every mark in @window.marks {
+      mark.waits_since.is_unbounded()
+        == (mark.reading.departures < min(arrivals, @latest.departures))
+    }
+}
+
+internal spec fn Tracker.ages_no_wider_than(self, width: Int) -> Bool {
+  @curve.no_wider_than(width)
+}
+
+internal spec fn Tracker.waits_no_wider_than(self, width: Int) -> Bool {
+  @window.no_wider_than(width)
+}
+
+// Whether the item at `place` has the bounds that it had one reading ago, plus the time since then.
+// If it hadn't arrived, its age is anything up to that time.
+spec fn Tracker.keeps_bounds(self, before: Tracker, place: Int) -> Bool {
+  age = @age_at(place) else return false
+  elapsed = @latest.at - before.latest.at
+  place_before = place + (@latest.departures - before.latest.departures)
+  was = before.age_at(place_before) else return age == Bounds { at_least: 0s, at_most: elapsed }
+  age.at_least == was.at_least + elapsed
+    and if was.at_most is some(most) { age.at_most == most + elapsed } else { age.at_most is none }
+}
+
+internal spec fn Tracker.window_length(self) -> Duration { @window.length }
+
+internal spec fn Tracker.window_keeps_up(self, gap: Duration) -> Bool {
+  @window.keeps_up(@latest.at, gap)
+}
+
+// Whether the latest reading, and each one that the window could start from, passes a test.
+internal spec fn Tracker.is_made_of(self, is_real: fn(Reading) -> Bool) -> Bool {
+  is_real(@latest) and every mark in @window.marks { is_real(mark.reading) }
+}
+
+// Whether each mark has the lowest backlog of its own reading and of the `earlier` ones since.
+internal spec fn Tracker.lows_agree_with(self, earlier: [Reading]) -> Bool {
+  earlier.all(each => each.at < @latest.at)
+    and every mark in @window.marks { mark.is_lowest_of(earlier) }
+}
+
+// ## Saving and restoring
+
+// A tracker that's read is tested against the claims on it and on its parts. The names of their
+// fields are part of the format, which README.md gives.
+Tracker is Bytes
+
+data Save is Bytes { name: Text, tracker: Tracker }
+
 // Returns all that the tracker knows, as bytes that `restore` only opens under the same `name`.
 pub fn Tracker.save(self, name: Str) -> List<u8> {
   claim terminates
@@ -329,6 +404,45 @@ pub fn Tracker.restore(
   tracker
 }
 
+fn Tracker.set_capacity(edit self, capacity: Capacity) {
+  if @curve.points.size > capacity { @curve.thin_to(capacity) }
+  @capacity = capacity
+}
+
+// The marks are spaced for the old length, so another one starts afresh, as in a new tracker.
+fn Tracker.set_window(edit self, length: WindowLength) {
+  if length == @window.length { return }
+  @window = Window.new(length, @latest)
+  @previous = none
+}
+
+internal spec fn Tracker.is_saved_in(self, saved: [u8], name: Str) -> Bool {
+  saves.unwrap(saved) is some(body) and bytes.spells(body, Save { name, tracker: self })
+}
+
+// Whether this is the tracker `before`, apart from what these options have to change.
+internal spec fn Tracker.resumes(
+  self,
+  before: Tracker,
+  capacity: Capacity?,
+  window: WindowLength?,
+) -> Bool {
+  @latest == before.latest
+    and @capacity == (capacity else before.capacity)
+    and if before.curve.points.size <= @capacity {
+      identical(@curve, before.curve)
+    } else {
+      @curve.is_thinned_from(before.curve, @capacity)
+    }
+    and if window is some(length) and length != before.window.length {
+      @previous is none and @window.length == length and @window.is_fresh_at(@latest)
+    } else {
+      @previous == before.previous and identical(@window, before.window)
+    }
+}
+
+// ## Summaries
+
 // Returns the backlog of all the queues, bounds on the age of the oldest item in any of them, and
 // which is furthest behind. Each tracker counts as of its own latest reading.
 pub fn summarize(trackers: [Tracker]) -> Summary {
@@ -366,108 +480,6 @@ pub fn summarize(trackers: [Tracker]) -> Summary {
   }
 
   summary
-}
-
-fn Tracker.set_capacity(edit self, capacity: Capacity) {
-  if @curve.points.size > capacity { @curve.thin_to(capacity) }
-  @capacity = capacity
-}
-
-// The marks are spaced for the old length, so another one starts afresh, as in a new tracker.
-fn Tracker.set_window(edit self, length: WindowLength) {
-  if length == @window.length { return }
-  @window = Window.new(length, @latest)
-  @previous = none
-}
-
-fn checkpoint_of(reading: Reading) -> Checkpoint {
-  Checkpoint { at: reading.at, arrivals: reading.arrivals }
-}
-
-internal spec fn Tracker.window_length(self) -> Duration { @window.length }
-
-internal spec fn Tracker.window_keeps_up(self, gap: Duration) -> Bool {
-  @window.keeps_up(@latest.at, gap)
-}
-
-// Whether the latest reading, and each one that the window could start from, passes a test.
-internal spec fn Tracker.is_made_of(self, is_real: fn(Reading) -> Bool) -> Bool {
-  is_real(@latest) and every mark in @window.marks { is_real(mark.reading) }
-}
-
-// Whether each mark has the lowest backlog of its own reading and of the `earlier` ones since.
-internal spec fn Tracker.lows_agree_with(self, earlier: [Reading]) -> Bool {
-  earlier.all(each => each.at < @latest.at)
-    and every mark in @window.marks { mark.is_lowest_of(earlier) }
-}
-
-// Whether the only items with no earliest time of arrival are the first `arrivals` of them.
-internal spec fn Tracker.began_with(self, arrivals: Int) -> Bool {
-  max(@curve.points[0].arrivals, @latest.departures) == max(arrivals, @latest.departures)
-    and every mark in @window.marks {
-      mark.waits_since.is_unbounded()
-        == (mark.reading.departures < min(arrivals, @latest.departures))
-    }
-}
-
-internal spec fn Tracker.ages_no_wider_than(self, width: Int) -> Bool {
-  @curve.no_wider_than(width)
-}
-
-internal spec fn Tracker.waits_no_wider_than(self, width: Int) -> Bool {
-  @window.no_wider_than(width)
-}
-
-// Whether every checkpoint is true of items that really arrived at these times.
-internal spec fn Tracker.arrivals_agree_with(self, arrived: [Moment]) -> Bool {
-  @curve.agrees_with(arrived)
-}
-
-// Whether the checkpoints, the latest reading and each mark's sum of waits are all true of items
-// that really came and went at these times.
-internal spec fn Tracker.arrivals_and_waits_agree_with(self, truth: Truth) -> Bool {
-  is_causal(truth)
-    and is_true_reading(@latest, truth)
-    and @arrivals_agree_with(truth.arrived)
-    and every mark in @window.marks {
-      mark.waits_since.covers(total_wait(truth, mark.reading.departures, @latest.departures))
-    }
-}
-
-// Whether the item at `place` has the bounds that it had one reading ago, plus the time since then.
-// If it hadn't arrived, its age is anything up to that time.
-spec fn Tracker.keeps_bounds(self, before: Tracker, place: Int) -> Bool {
-  age = @age_at(place) else return false
-  elapsed = @latest.at - before.latest.at
-  place_before = place + (@latest.departures - before.latest.departures)
-  was = before.age_at(place_before) else return age == Bounds { at_least: 0s, at_most: elapsed }
-  age.at_least == was.at_least + elapsed
-    and if was.at_most is some(most) { age.at_most == most + elapsed } else { age.at_most is none }
-}
-
-internal spec fn Tracker.is_saved_in(self, saved: [u8], name: Str) -> Bool {
-  saves.unwrap(saved) is some(body) and bytes.spells(body, Save { name, tracker: self })
-}
-
-// Whether this is the tracker `before`, apart from what these options have to change.
-internal spec fn Tracker.resumes(
-  self,
-  before: Tracker,
-  capacity: Capacity?,
-  window: WindowLength?,
-) -> Bool {
-  @latest == before.latest
-    and @capacity == (capacity else before.capacity)
-    and if before.curve.points.size <= @capacity {
-      identical(@curve, before.curve)
-    } else {
-      @curve.is_thinned_from(before.curve, @capacity)
-    }
-    and if window is some(length) and length != before.window.length {
-      @previous is none and @window.length == length and @window.is_fresh_at(@latest)
-    } else {
-      @previous == before.previous and identical(@window, before.window)
-    }
 }
 
 // Whether `end` is the greatest lower end of any oldest age, and `position` the first to have it.

@@ -7,11 +7,10 @@ import ./src/forecasts { is_too_slow, outpaced }
 import ./src/saves { change_shows }
 import ./src/truth { Truth, is_causal, is_true_count, is_true_reading, total_wait }
 
+// ## Restarts
+
 // The tracker is saved, and restored under the same name with these options.
 pub data Restart { name: Text, capacity: Capacity?, window: WindowLength? }
-
-// What can happen to a tracker after its first reading.
-pub type Event = read(Reading) | restart(Restart)
 
 // Every save opens, and the options change just what README.md says.
 pub fn after_restart(tracker: Tracker, restart: Restart) -> Tracker fails RestoreError {
@@ -72,12 +71,35 @@ pub fn a_changed_byte_is_caught(
   Tracker.restore(saved, restart.name, restart.capacity, restart.window)
 }
 
+// ## A run of readings and restarts
+
+// What can happen to a tracker after its first reading.
+pub type Event = read(Reading) | restart(Restart)
+
 fn apply(edit tracker: Tracker, event: Event) fails RestoreError {
   claim succeeds
 
   match event {
     :read(reading) => tracker.record(reading) catch _ {}
     :restart(restart) => tracker = after_restart(tracker, restart)
+  }
+}
+
+// ## The bounds are true
+
+spec fn holds(bounds: Bounds, time: Duration) -> Bool {
+  bounds.at_least <= time and if bounds.at_most is some(most) { time <= most }
+}
+
+// Whether `total / count` microseconds is within the bounds, with no rounding.
+spec fn holds_mean(bounds: Bounds, total: Int, count: Int) -> Bool {
+  bounds.at_least.micros() * count <= total
+    and if bounds.at_most is some(most) { total <= most.micros() * count }
+}
+
+spec fn are_true(first: Reading, later: [Event], truth: Truth) -> Bool {
+  is_causal(truth) and is_true_reading(first, truth) and every event in later {
+    if event is :read(each) { is_true_reading(each, truth) }
   }
 }
 
@@ -171,6 +193,8 @@ pub fn upper_bounds_are_given(
   tracker
 }
 
+// ## The window moves on, and the bounds are narrow
+
 // A tracker, and what its promises go by.
 pub data Run {
   tracker: Tracker,
@@ -200,6 +224,20 @@ fn Run.apply(edit self, event: Event) fails RestoreError {
     @window = length
     @window_first = before
   }
+}
+
+spec fn widest(run: Run) -> Int {
+  max(run.longest_gap.micros(), 2 * run.greatest_age.micros() / (run.smallest_capacity - 2))
+}
+
+// Whether `width` is at least `widest`, said without a division.
+spec fn allows(run: Run, width: Int) -> Bool {
+  run.longest_gap.micros() <= width
+    and 2 * run.greatest_age.micros() < (width + 1) * (run.smallest_capacity - 2)
+}
+
+spec fn is_within(bounds: Bounds, width: Int) -> Bool {
+  if bounds.at_most is some(most) { most.micros() - bounds.at_least.micros() <= width }
 }
 
 // Whatever the readings, the window starts at one of them, about one window ago.
@@ -278,6 +316,8 @@ pub fn ranges_are_narrow(
   run
 }
 
+// ## The forecast
+
 // A tracker, and the readings that it accepted before the latest one's time. Of those that share a
 // time, the last stands for them all.
 pub data History { tracker: Tracker, earlier: List<Reading> = [] }
@@ -324,6 +364,8 @@ pub proof fn barely_draining_is_too_slow(tracker: Tracker) {
   }
 }
 
+// ## Summaries
+
 // A summary never hides an old item, or makes one up. `ages` has the true age of each queue's
 // oldest item, which by `ages_are_true` is within its tracker's bounds, and `oldest` is the queue
 // whose item is really the oldest of all. That needn't be the one that the summary names.
@@ -365,34 +407,4 @@ pub proof fn an_empty_queue_changes_no_summary(
 ) {
   require empty.backlog() == 0, identical(longer, trackers + [empty])
   claim summarize(longer) == summarize(trackers)
-}
-
-spec fn widest(run: Run) -> Int {
-  max(run.longest_gap.micros(), 2 * run.greatest_age.micros() / (run.smallest_capacity - 2))
-}
-
-// Whether `width` is at least `widest`, said without a division.
-spec fn allows(run: Run, width: Int) -> Bool {
-  run.longest_gap.micros() <= width
-    and 2 * run.greatest_age.micros() < (width + 1) * (run.smallest_capacity - 2)
-}
-
-spec fn is_within(bounds: Bounds, width: Int) -> Bool {
-  if bounds.at_most is some(most) { most.micros() - bounds.at_least.micros() <= width }
-}
-
-spec fn are_true(first: Reading, later: [Event], truth: Truth) -> Bool {
-  is_causal(truth) and is_true_reading(first, truth) and every event in later {
-    if event is :read(each) { is_true_reading(each, truth) }
-  }
-}
-
-// Whether `total / count` microseconds is within the bounds, with no rounding.
-spec fn holds_mean(bounds: Bounds, total: Int, count: Int) -> Bool {
-  bounds.at_least.micros() * count <= total
-    and if bounds.at_most is some(most) { total <= most.micros() * count }
-}
-
-spec fn holds(bounds: Bounds, time: Duration) -> Bool {
-  bounds.at_least <= time and if bounds.at_most is some(most) { time <= most }
 }
