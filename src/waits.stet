@@ -12,8 +12,8 @@ const longest_wait = 1 << 60
 
 // Bounds on the sum of the waits of `count` items, in microseconds. As in Bounds, there's no
 // `at_most` if one of those items has no earliest time of arrival. A save that leaves out a field
-// is read with its default, so a bound's default has to be true of any items. AGENTS.md has the
-// history of `at_most`'s, which is what saved/0002 is about.
+// is read with its default, so a bound's default has to be true of any items. saved/0002 records
+// a change to the default of `at_most`, and AGENTS.md says why old saves still open.
 pub type Waits { pub readonly count: Int = 0, at_least: i128 = 0, at_most: i128? = none }
   claim 0 <= @at_least <= @count * longest_wait
   claim if @at_most is some(most) { @at_least <= most <= @count * longest_wait }
